@@ -89,6 +89,18 @@ pub fn CountedTree.insert(edit self, position: Int, id: Id) {
   @repair_from(parent)
 }
 
+pub fn CountedTree.remove(edit self, id: Id) {
+  require @has(id)
+
+  node = @nodes[id]
+  if node.left is none or node.right is none { return @splice_out(id) }
+
+  // The next id has no left child, so it's easy to take out. Then it takes this one's place.
+  successor = @id_at(@position_of(id) + 1)
+  @splice_out(successor)
+  @substitute(id, successor)
+}
+
 fn CountedTree.size_of(self, link: Id?) -> Int {
   if link is some(id) { @nodes[id].size } else { 0 }
 }
@@ -104,6 +116,24 @@ fn CountedTree.attach(edit self, id: Id, parent: Id?, is_left: Bool) {
     some(above) if is_left => @nodes[above].left = id
     some(above) => @nodes[above].right = id
   }
+}
+
+// Removes a node that has at most one child.
+fn CountedTree.splice_out(edit self, id: Id) {
+  node = @nodes[id]
+  @replace_subtree(id, node.left else node.right)
+  @nodes[id] = Node {}
+  @repair_from(node.parent)
+}
+
+// Gives an id's position to one that isn't in the tree.
+fn CountedTree.substitute(edit self, id: Id, newcomer: Id) {
+  node = @nodes[id]
+  @replace_subtree(id, newcomer)
+  @set_left(newcomer, node.left)
+  @set_right(newcomer, node.right)
+  @nodes[newcomer].size = node.size
+  @nodes[id] = Node {}
 }
 
 // Restores the counts and the balance, from a node that gained or lost a descendant up to the root.

@@ -41,6 +41,34 @@ test "it stays balanced when every insert is at the front, in the middle or at t
   }
 }
 
+test "an id can be removed from anywhere, and inserted again" (picks: Picks) {
+  var tree = CountedTree.new(), model = List<Id>()
+  for step, pick in picks {
+    id = Int(pick) % 64
+    if model.find(id) is some(position) {
+      tree.remove(id)
+      model.remove(position)
+      expect not tree.has(id)
+    } else {
+      position = step * Int(pick) % (model.size + 1)
+      tree.insert(position, id)
+      model.insert(position, id)
+    }
+
+    expect_sequence(tree, model)
+  }
+}
+
+test "it stays balanced while it's emptied from the front, the middle or the back" {
+  halves = each(0, 1, 2)
+  var tree = CountedTree.new(), model = List.filled_by(200, id => Id(id))
+  for id in model { tree.insert(id, id) }
+  while not model.is_empty() {
+    tree.remove(model.remove((model.size - 1) * halves / 2))
+    expect_sequence(tree, model)
+  }
+}
+
 test "partition_point counts the ids that pass" {
   var tree = CountedTree.new()
   for id in 0..20 {
