@@ -1,12 +1,34 @@
 // A list with filtered and sorted views that follow its edits.
+//
+// A *position* is an index into the source list, and a *row* is an index into a view. Both start
+// at 0.
+//
+// Whenever an item is added or changed, the caller passes a function `key_of`. It's given a view's
+// name and the item, and returns the item's sort key in that view, or none to hide it there. The
+// list keeps the answers, and not the function.
 
 pub module
 
+import ./internal/rows { Rows }
 import ./internal/source { Source }
 
-pub type LiveList<Item: Owned> { source: Source<Item> }
+// Each view has a Name of the user's choosing, such as a case of a variant.
+pub type LiveList<Item: Owned, Name: Equal + Copy + Owned, SortKey: Ordered + Owned> {
+  source: Source<Item>,
+  views: List<NamedRows<Name, SortKey>>,
+}
 
-pub fn LiveList.new() -> LiveList<Item> { LiveList { source: Source.new() } }
+type NamedRows<Name: Owned, SortKey: Ordered + Owned> { name: Name, rows: Rows<SortKey> }
+
+// Reads one view of a LiveList, which it borrows.
+pub type View<Item: Owned, SortKey: Ordered + Owned> {
+  source: read Source<Item>,
+  rows: read Rows<SortKey>,
+}
+
+pub fn LiveList.new() -> LiveList<Item, Name, SortKey> {
+  LiveList { source: Source.new(), views: [] }
+}
 
 pub fn LiveList.size(self) -> Int { @source.size() }
 
@@ -18,30 +40,110 @@ pub fn LiveList.get(self, position: Int) -> read Item? {
 }
 
 // Returns copies of all the items, in the source's order.
-pub fn LiveList.items<Item: Owned + Copy>(self) -> List<Item> {
+pub fn LiveList.items<Item: Owned + Copy, Name: Equal + Copy + Owned, SortKey: Ordered + Owned>(
+  self,
+) -> List<Item> {
   List.filled_by(@size(), position => @source.item(@source.id_at(position)))
 }
 
 // Adds an item at a position in the source. The later items each move up by one.
-pub fn LiveList.insert(edit self, position: Int, take item: Item) {
+pub fn LiveList.insert(
+  edit self,
+  position: Int,
+  take item: Item,
+  key_of: fn(Name, Item) -> SortKey?,
+) {
   require 0 <= position <= @size()
 
-  _ = @source.insert(position, item)
+  @place(@source.insert(position, item), key_of)
 }
 
 // Adds an item at the end of the source.
-pub fn LiveList.push(edit self, take item: Item) { @insert(@size(), item) }
+pub fn LiveList.push(edit self, take item: Item, key_of: fn(Name, Item) -> SortKey?) {
+  @insert(@size(), item, key_of)
+}
 
 // Replaces the item at a position in the source.
-pub fn LiveList.update(edit self, position: Int, take item: Item) {
+pub fn LiveList.update(
+  edit self,
+  position: Int,
+  take item: Item,
+  key_of: fn(Name, Item) -> SortKey?,
+) {
   require 0 <= position < @size()
 
-  @source.replace(@source.id_at(position), item)
+  id = @source.id_at(position)
+  @source.replace(id, item)
+  @place(id, key_of)
 }
 
 // Takes out the item at a position in the source.
 pub fn LiveList.remove(edit self, position: Int) -> Item {
   require 0 <= position < @size()
 
-  @source.remove(@source.id_at(position))
+  id = @source.id_at(position)
+  @place(id, (_, _) => none)
+  @source.remove(id)
+}
+
+// Adds a view of the items that are in the list now and those that come later. If a view has this
+// name already, it's filtered and sorted afresh.
+pub fn LiveList.set_view(edit self, name: Name, key_of: fn(Name, Item) -> SortKey?) {
+  rows = Rows.new(@source.order, id => key_of(name, @source.item(id)))
+  match @find_view(name) {
+    some(index) => @views[index].rows = rows
+    none => @views.push(NamedRows { name, rows })
+  }
+}
+
+// Returns whether there was such a view.
+pub fn LiveList.remove_view(edit self, name: Name) -> ignorable Bool {
+  index = @find_view(name) else return false
+  _ = @views.remove(index)
+  true
+}
+
+pub fn LiveList.has_view(self, name: Name) -> Bool { @find_view(name) is not none }
+
+pub fn LiveList.view(self, name: Name) -> View<Item, SortKey> {
+  from self
+  require @has_view(name)
+
+  index = @find_view(name) else panic("the view exists")
+  View { source: @source, rows: @views[index].rows }
+}
+
+fn LiveList.find_view(self, name: Name) -> Int? { @views.find_where(view => view.name == name) }
+
+// Asks for an item's key in each view, and puts it where it belongs there.
+fn LiveList.place(edit self, id: Size, key_of: fn(Name, Item) -> SortKey?) {
+  for edit view in @views {
+    view.rows.place(@source.order, id, key_of(view.name, @source.item(id)))
+  }
+}
+
+// The number of rows.
+pub fn View.size(self) -> Int { @rows.size() }
+
+// Returns the item on a row, or none if the row is out of range.
+pub fn View.get(self, row: Int) -> read Item? {
+  if not 0 <= row < @size() { return none }
+  @source.item(@rows.id_at(row))
+}
+
+// Returns copies of the visible items, in the view's order.
+pub fn View.items<Item: Owned + Copy, SortKey: Ordered + Owned>(self) -> List<Item> {
+  List.filled_by(@size(), row => @source.item(@rows.id_at(row)))
+}
+
+// Returns the source position of the item on a row, or none if the row is out of range.
+pub fn View.position_of(self, row: Int) -> Int? {
+  if not 0 <= row < @size() { return none }
+  @source.position_of(@rows.id_at(row))
+}
+
+// Returns the row of the item at a source position, or none if it's hidden or out of range.
+pub fn View.row_of(self, position: Int) -> Int? {
+  if not 0 <= position < @source.size() { return none }
+  @rows.row_of(@source.id_at(position))
 }

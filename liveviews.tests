@@ -1,11 +1,68 @@
+type Tab = by_name | by_length | long_only
+
+type Birds = LiveList<Text, Tab, (Int, Text)>
+
+fn bird_key(tab: Tab, bird: Text) -> (Int, Text)? {
+  match tab {
+    :by_name => (0, bird)
+    :by_length => (bird.size, "")
+    :long_only => if bird.size > 4 { (0, "") } else { none }
+  }
+}
+
+fn birds_with(tabs: [Tab]) -> Birds {
+  var birds = Birds.new()
+  for bird in ["tern", "swift", "owl", "gull", "heron"] { birds.push(bird, bird_key) }
+  for tab in tabs { birds.set_view(tab, bird_key) }
+  birds
+}
+
 test "the source is edited like a List" {
-  var birds = LiveList<Text>.new()
-  birds.push("gull")
-  birds.push("tern")
-  birds.insert(1, "hawk")
-  birds.update(0, "wren")
+  var birds = Birds.new()
+  birds.push("gull", bird_key)
+  birds.push("tern", bird_key)
+  birds.insert(1, "hawk", bird_key)
+  birds.update(0, "wren", bird_key)
   expect birds.items() == ["wren", "hawk", "tern"]
   expect birds.remove(1) == "hawk"
   expect birds.size() == 2 and birds.get(1) == "tern"
   expect birds.get(-1) is none and birds.get(2) is none
+}
+
+test "a new view filters and sorts the items that are already there" {
+  birds = birds_with(Tab.all)
+  expect birds.view(:by_name).items() == ["gull", "heron", "owl", "swift", "tern"]
+  expect birds.view(:by_length).items() == ["owl", "tern", "gull", "swift", "heron"]
+  expect birds.view(:long_only).items() == ["swift", "heron"]
+}
+
+test "rows and positions translate in both directions" {
+  birds = birds_with([:long_only])
+  view = birds.view(:long_only)
+  expect view.size() == 2 and view.get(1) == "heron"
+  expect view.position_of(1) == 4 and view.row_of(4) == 1
+  expect view.row_of(0) is none
+}
+
+test "a row or a position that's out of range finds nothing" {
+  birds = birds_with([:by_name])
+  view = birds.view(:by_name)
+  index = each(Int.min_value(), -1, 5, Int.max_value())
+  expect view.get(index) is none and view.position_of(index) is none and view.row_of(index) is none
+}
+
+test "ties follow the source's order, and not the order of the edits" {
+  var birds = birds_with([:by_length])
+  birds.insert(1, "wren", bird_key)
+  birds.update(3, "rook", bird_key)
+  expect birds.view(:by_length).items() == ["tern", "wren", "rook", "gull", "swift", "heron"]
+}
+
+test "a view can be rebuilt or removed without disturbing the others" {
+  var birds = birds_with(Tab.all)
+  birds.set_view(:by_length, (_, bird) => (-bird.size, ""))
+  expect birds.view(:by_length).items() == ["swift", "heron", "tern", "gull", "owl"]
+  expect birds.remove_view(:by_length) and not birds.has_view(:by_length)
+  expect not birds.remove_view(:by_length)
+  expect birds.view(:long_only).items() == ["swift", "heron"]
 }

@@ -4,7 +4,11 @@
 import ./counted_tree { CountedTree, Id }
 
 // The items are indexed by id. A removed item's id is vacant until it's given to a new one.
-pub type Source<Item: Owned> { order: CountedTree, items: List<Item?>, vacant: List<Id> }
+pub type Source<Item: Owned> {
+  pub readonly order: CountedTree,
+  items: List<Item?>,
+  vacant: List<Id>,
+}
 
 pub fn Source.new() -> Source<Item> { Source { order: CountedTree.new(), items: [], vacant: [] } }
 
