@@ -9,8 +9,16 @@
 
 pub module
 
+import ./internal/change
 import ./internal/rows { Rows }
 import ./internal/source { Source }
+
+// What an edit did to one view: inserted(row), removed(row), updated(row), moved(row, new_row) or
+// unchanged.
+pub type Change = change.Change
+
+// What an edit did to each view, in the order that the views were added.
+pub type Changes<Name> = List<(Name, Change)>
 
 // Each view has a Name of the user's choosing, such as a case of a variant.
 pub type LiveList<Item: Owned, Name: Equal + Copy + Owned, SortKey: Ordered + Owned> {
@@ -52,14 +60,18 @@ pub fn LiveList.insert(
   position: Int,
   take item: Item,
   key_of: fn(Name, Item) -> SortKey?,
-) {
+) -> ignorable Changes<Name> {
   require 0 <= position <= @size()
 
   @place(@source.insert(position, item), key_of)
 }
 
 // Adds an item at the end of the source.
-pub fn LiveList.push(edit self, take item: Item, key_of: fn(Name, Item) -> SortKey?) {
+pub fn LiveList.push(
+  edit self,
+  take item: Item,
+  key_of: fn(Name, Item) -> SortKey?,
+) -> ignorable Changes<Name> {
   @insert(@size(), item, key_of)
 }
 
@@ -69,7 +81,7 @@ pub fn LiveList.update(
   position: Int,
   take item: Item,
   key_of: fn(Name, Item) -> SortKey?,
-) {
+) -> ignorable Changes<Name> {
   require 0 <= position < @size()
 
   id = @source.id_at(position)
@@ -78,16 +90,16 @@ pub fn LiveList.update(
 }
 
 // Takes out the item at a position in the source.
-pub fn LiveList.remove(edit self, position: Int) -> Item {
+pub fn LiveList.remove(edit self, position: Int) -> ignorable (Item, Changes<Name>) {
   require 0 <= position < @size()
 
   id = @source.id_at(position)
-  @place(id, (_, _) => none)
-  @source.remove(id)
+  changes = @place(id, (_, _) => none)
+  (@source.remove(id), changes)
 }
 
 // Adds a view of the items that are in the list now and those that come later. If a view has this
-// name already, it's filtered and sorted afresh.
+// name already, it's filtered and sorted afresh, so a copy of it has to be made again.
 pub fn LiveList.set_view(edit self, name: Name, key_of: fn(Name, Item) -> SortKey?) {
   rows = Rows.new(@source.order, id => key_of(name, @source.item(id)))
   match @find_view(name) {
@@ -116,10 +128,14 @@ pub fn LiveList.view(self, name: Name) -> View<Item, SortKey> {
 fn LiveList.find_view(self, name: Name) -> Int? { @views.find_where(view => view.name == name) }
 
 // Asks for an item's key in each view, and puts it where it belongs there.
-fn LiveList.place(edit self, id: Size, key_of: fn(Name, Item) -> SortKey?) {
+fn LiveList.place(edit self, id: Size, key_of: fn(Name, Item) -> SortKey?) -> Changes<Name> {
+  var changes = List<(Name, Change)>()
   for edit view in @views {
-    view.rows.place(@source.order, id, key_of(view.name, @source.item(id)))
+    key = key_of(view.name, @source.item(id))
+    changes.push((view.name, view.rows.place(@source.order, id, key)))
   }
+
+  changes
 }
 
 // The number of rows.

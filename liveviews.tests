@@ -24,7 +24,7 @@ test "the source is edited like a List" {
   birds.insert(1, "hawk", bird_key)
   birds.update(0, "wren", bird_key)
   expect birds.items() == ["wren", "hawk", "tern"]
-  expect birds.remove(1) == "hawk"
+  expect birds.remove(1).0 == "hawk"
   expect birds.size() == 2 and birds.get(1) == "tern"
   expect birds.get(-1) is none and birds.get(2) is none
 }
@@ -65,4 +65,30 @@ test "a view can be rebuilt or removed without disturbing the others" {
   expect birds.remove_view(:by_length) and not birds.has_view(:by_length)
   expect not birds.remove_view(:by_length)
   expect birds.view(:long_only).items() == ["swift", "heron"]
+}
+
+test "an edit reports what it did to each view" {
+  var birds = birds_with(Tab.all)
+  expect birds.insert(0, "kite", bird_key)
+    == [(:by_name, :inserted(2)), (:by_length, :inserted(1)), (:long_only, :unchanged)]
+
+  expect birds.update(0, "lark", bird_key)
+    == [(:by_name, :updated(2)), (:by_length, :updated(1)), (:long_only, :unchanged)]
+
+  expect birds.update(0, "avocet", bird_key)
+    == [(:by_name, :moved(2, 0)), (:by_length, :moved(1, 5)), (:long_only, :inserted(0))]
+
+  expect birds.update(0, "auk", bird_key)
+    == [(:by_name, :updated(0)), (:by_length, :moved(5, 0)), (:long_only, :removed(0))]
+
+  expect birds.remove(1).1
+    == [(:by_name, :removed(5)), (:by_length, :removed(2)), (:long_only, :unchanged)]
+}
+
+test "a new key that ties with a neighbor is a move only if the source's order says so" {
+  var birds = birds_with([:by_length])
+
+  // Gull comes after Tern and Swift in the source, and before Heron.
+  expect birds.update(3, "goose", bird_key) == [(:by_length, :moved(2, 3))]
+  expect birds.update(1, "swan", bird_key) == [(:by_length, :updated(2))]
 }

@@ -1,5 +1,6 @@
 // The rows of one view: the ids of its visible items, in the order that they're shown.
 
+import ./change { Change }
 import ./counted_tree { CountedTree, Id }
 
 // The keys are indexed by id. An id has a key exactly when it's in the tree.
@@ -29,10 +30,13 @@ pub fn Rows.row_of(self, id: Id) -> Int? {
 }
 
 // Puts an item of the source where its new key belongs, or hides it if it has none.
-pub fn Rows.place(edit self, source: CountedTree, id: Id, take key: SortKey?) {
-  if @order.has(id) { @order.remove(id) }
+pub fn Rows.place(edit self, source: CountedTree, id: Id, take key: SortKey?) -> Change {
+  before = @row_of(id)
+  if before is not none { @order.remove(id) }
   @set_key(id, key)
-  if @keys[id] is not none { @order.insert(@row_for(source, id), id) }
+  after: Int? = if @keys[id] is none { none } else { @row_for(source, id) }
+  if after is some(row) { @order.insert(row, id) }
+  change.between(before, after)
 }
 
 // Finds the row where an id belongs. It has its key already, but isn't in the tree yet.

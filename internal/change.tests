@@ -1,0 +1,12 @@
+fn after(change: Change) -> List<Int> {
+  var rows: List<Int> = [10, 20, 30]
+  change.replay(edit rows, 99)
+  rows
+}
+
+expect after(:inserted(3)) == [10, 20, 30, 99]
+expect after(:removed(1)) == [10, 30]
+expect after(:updated(1)) == [10, 99, 30]
+expect after(:moved(0, 2)) == [20, 30, 99]
+expect after(:moved(2, 0)) == [99, 10, 20]
+expect after(:unchanged) == [10, 20, 30]
