@@ -1,0 +1,124 @@
+// Runs a LiveList beside a plain List, which is filtered and sorted from scratch after every step.
+
+import liveviews { Change, Changes, LiveList }
+
+// There are few names and keys, so that steps often meet in one view, and keys often tie.
+type Name = Int where 0 <= it < 3
+type SortKey = Int where 0 <= it < 4
+type Keys = [SortKey?; 3]
+
+// The serial number tells apart items that have the same keys.
+data Item { serial: Int, keys: Keys }
+
+// A u8 picks a position.
+type Step =
+  | insert(u8, Keys)
+  | push(Keys)
+  | update(u8, Keys)
+  | remove(u8)
+  | set_view(Name)
+  | remove_view(Name)
+
+type Steps = List<Step> where it.size <= 100
+
+// Each copy is only ever changed by replaying what the list reported.
+type Trial {
+  list: LiveList<Item, Name, SortKey> = LiveList.new(),
+  model: List<Item> = [],
+  copies: Map<Name, List<Item>> = Map(),
+}
+
+fn key_of(name: Name, item: Item) -> SortKey? { item.keys[name] }
+
+fn filtered_and_sorted(items: [Item], name: Name) -> List<Item> {
+  items.filter(item => item.keys[name] is not none).sorted_by(item => item.keys[name] else 0)
+}
+
+fn Trial.run(edit self, step: Step, serial: Int) {
+  match step {
+    :insert(pick, keys) => {
+      item = Item { serial, keys }
+      position = Int(pick) % (@model.size + 1)
+      @model.insert(position, item)
+      @follow(@list.insert(position, item, key_of), item)
+    }
+    :push(keys) => {
+      item = Item { serial, keys }
+      @model.push(item)
+      @follow(@list.push(item, key_of), item)
+    }
+    :update(pick, keys) => if not @model.is_empty() {
+      position = Int(pick) % @model.size
+      item = Item { serial: @model[position].serial, keys }
+      @model[position] = item
+      @follow(@list.update(position, item, key_of), item)
+    }
+    :remove(pick) => if not @model.is_empty() {
+      position = Int(pick) % @model.size
+      (item, changes) = @list.remove(position)
+      expect item == @model.remove(position)
+      @follow(changes, item)
+    }
+    :set_view(name) => {
+      @list.set_view(name, key_of)
+      @copies[name] = @list.view(name).items()
+    }
+    :remove_view(name) => {
+      expect @list.remove_view(name) == @copies.has(name)
+      @copies.retain((other, _) => other != name)
+    }
+  }
+
+  @expect_agreement()
+}
+
+// Checks each change against where the model had the item and where it has it now, and replays it.
+fn Trial.follow(edit self, changes: Changes<Name>, item: Item) {
+  expect changes.map(((name, _)) => name) == @copies.keys()
+  for (name, change) in changes {
+    before = @copies[name].find_where(other => other.serial == item.serial)
+    after = filtered_and_sorted(@model, name).find(item)
+    expect describes(change, before, after)
+    change.replay(edit @copies[name], item)
+  }
+}
+
+fn describes(change: Change, before: Int?, after: Int?) -> Bool {
+  match change {
+    :inserted(row) => before is none and after == row
+    :removed(row) => before == row and after is none
+    :updated(row) => before == row and after == row
+    :moved(row, new_row) => before == row and after == new_row and row != new_row
+    :unchanged => before is none and after is none
+  }
+}
+
+fn Trial.expect_agreement(self) {
+  expect @list.size() == @model.size and @list.items() == @model
+  for name in 0..3 { expect @list.has_view(name) == @copies.has(name) }
+  for name, replayed in @copies {
+    view = @list.view(name)
+    expected = filtered_and_sorted(@model, name)
+    expect view.size() == expected.size and view.items() == expected and replayed == expected
+    for row, item in expected {
+      expect view.get(row) == item and view.position_of(row) == @model.find(item)
+    }
+
+    for position, item in @model {
+      expect @list.get(position) == item and view.row_of(position) == expected.find(item)
+    }
+  }
+}
+
+test "views, their copies and the reported changes agree with the model" (steps: Steps) {
+  var trial = Trial {}
+  trial.run(:set_view(0), 0)
+  for serial, step in steps { trial.run(step, serial) }
+}
+
+test "they agree for every update of every list of three items" {
+  var trial = Trial {}
+  trial.run(:set_view(0), 0)
+  for serial in 0..3 { trial.run(:push([each(none, 0, 1, 2), none, none]), serial) }
+  trial.run(:update(each(0, 1, 2), [each(none, 0, 1, 2), none, none]), 3)
+}
