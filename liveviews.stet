@@ -10,6 +10,7 @@
 pub module
 
 import ./internal/change
+import ./internal/key_order
 import ./internal/rows { Rows }
 import ./internal/source { Source }
 
@@ -19,6 +20,9 @@ pub type Change = change.Change
 
 // What an edit did to each view, in the order that the views were added.
 pub type Changes<Name> = List<(Name, Change)>
+
+// A view is ascending or descending. Either way, items whose keys tie are in the source's order.
+pub type Direction = key_order.Direction
 
 // Each view has a Name of the user's choosing, such as a case of a variant.
 pub type LiveList<Item: Owned, Name: Equal + Copy + Owned, SortKey: Ordered + Owned> {
@@ -100,8 +104,13 @@ pub fn LiveList.remove(edit self, position: Int) -> ignorable (Item, Changes<Nam
 
 // Adds a view of the items that are in the list now and those that come later. If a view has this
 // name already, it's filtered and sorted afresh, so a copy of it has to be made again.
-pub fn LiveList.set_view(edit self, name: Name, key_of: fn(Name, Item) -> SortKey?) {
-  rows = Rows.new(@source.order, id => key_of(name, @source.item(id)))
+pub fn LiveList.set_view(
+  edit self,
+  name: Name,
+  key_of: fn(Name, Item) -> SortKey?,
+  direction: Direction = :ascending,
+) {
+  rows = Rows.new(@source.order, direction, id => key_of(name, @source.item(id)))
   match @find_view(name) {
     some(index) => @views[index].rows = rows
     none => @views.push(NamedRows { name, rows })

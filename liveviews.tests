@@ -92,3 +92,30 @@ test "a new key that ties with a neighbor is a move only if the source's order s
   expect birds.update(3, "goose", bird_key) == [(:by_length, :moved(2, 3))]
   expect birds.update(1, "swan", bird_key) == [(:by_length, :updated(2))]
 }
+
+test "a descending view reverses the keys, but not the ties" {
+  var birds = birds_with([])
+  birds.set_view(:by_length, bird_key, :descending)
+  birds.push("wren", bird_key)
+  expect birds.view(:by_length).items() == ["swift", "heron", "tern", "gull", "wren", "owl"]
+}
+
+test "keys with a NaN go last, whether the view is made before the items or after" {
+  direction = each(Direction.all)
+  keys = [(0, 0.0 / 0.0), (1, 2.0), (-1, 0.0 / 0.0), (1, 1.0), (1, F64.infinity())]
+  var list = LiveList<Int, Text, (Int, F64)>.new()
+  list.set_view("early", (_, item) => keys[item], direction)
+  for item in 0..keys.size { list.push(item, (_, _) => keys[item]) }
+  list.set_view("late", (_, item) => keys[item], direction)
+  expected = if direction == :ascending { [3, 1, 4, 0, 2] } else { [4, 1, 3, 0, 2] }
+  expect list.view(each("early", "late")).items() == expected
+}
+
+test "float keys are ordered as std's stable sort orders them" (picks: [u8; 12]) {
+  floats = [0.0, -0.0, 1.5, -1.5, 0.0 / 0.0, F64.infinity(), -F64.infinity()]
+  keys = picks.map(pick => floats[Int(pick) % floats.size])
+  var list = LiveList<Int, Text, F64>.new()
+  list.set_view("all", (_, item) => keys[item])
+  for item in reverse 0..keys.size { list.insert(0, item, (_, _) => keys[item]) }
+  expect list.view("all").items() == list.items().sorted_by(item => keys[item])
+}

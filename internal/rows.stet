@@ -2,13 +2,23 @@
 
 import ./change { Change }
 import ./counted_tree { CountedTree, Id }
+import ./key_order { Direction, is_before }
 
 // The keys are indexed by id. An id has a key exactly when it's in the tree.
-pub type Rows<SortKey: Ordered + Owned> { keys: List<SortKey?>, order: CountedTree }
+pub type Rows<SortKey: Ordered + Owned> {
+  direction: Direction,
+  keys: List<SortKey?>,
+  order: CountedTree,
+}
 
 // Sorts the ids that have a key. The source is the tree of all the ids, in the source's order.
-pub fn Rows.new(source: CountedTree, key_of: fn(Id) -> SortKey?) -> Rows<SortKey> {
-  var rows = Rows<SortKey> { keys: [], order: CountedTree.new() }, visible = List<Id>()
+pub fn Rows.new(
+  source: CountedTree,
+  direction: Direction,
+  key_of: fn(Id) -> SortKey?,
+) -> Rows<SortKey> {
+  var rows = Rows<SortKey> { direction, keys: [], order: CountedTree.new() }
+  var visible = List<Id>()
   for position in 0..source.size() {
     id = source.id_at(position)
     rows.set_key(id, key_of(id))
@@ -16,7 +26,7 @@ pub fn Rows.new(source: CountedTree, key_of: fn(Id) -> SortKey?) -> Rows<SortKey
   }
 
   // The sort is stable, so ties stay in the source's order.
-  visible.sort_with((a, b) => rows.key(a) < rows.key(b))
+  visible.sort_with((a, b) => is_before(rows.key(a), rows.key(b), direction))
   for row, id in visible { rows.order.insert(row, id) }
   rows
 }
@@ -45,7 +55,9 @@ fn Rows.row_for(self, source: CountedTree, id: Id) -> Int {
   position = source.position_of(id)
   @order.partition_point(other => {
     other_key = @key(other)
-    other_key < key or (not key < other_key and source.position_of(other) < position)
+    if is_before(other_key, key, @direction) { return true }
+    if is_before(key, other_key, @direction) { return false }
+    source.position_of(other) < position
   })
 }
 

@@ -1,6 +1,6 @@
 // Runs a LiveList beside a plain List, which is filtered and sorted from scratch after every step.
 
-import liveviews { Change, Changes, LiveList }
+import liveviews { Change, Changes, Direction, LiveList }
 
 // There are few names and keys, so that steps often meet in one view, and keys often tie.
 type Name = Int where 0 <= it < 3
@@ -16,7 +16,7 @@ type Step =
   | push(Keys)
   | update(u8, Keys)
   | remove(u8)
-  | set_view(Name)
+  | set_view(Name, Direction)
   | remove_view(Name)
 
 type Steps = List<Step> where it.size <= 100
@@ -26,12 +26,15 @@ type Trial {
   list: LiveList<Item, Name, SortKey> = LiveList.new(),
   model: List<Item> = [],
   copies: Map<Name, List<Item>> = Map(),
+  directions: [Direction; 3] = [:ascending; 3],
 }
 
 fn key_of(name: Name, item: Item) -> SortKey? { item.keys[name] }
 
-fn filtered_and_sorted(items: [Item], name: Name) -> List<Item> {
-  items.filter(item => item.keys[name] is not none).sorted_by(item => item.keys[name] else 0)
+fn Trial.filtered_and_sorted(self, name: Name) -> List<Item> {
+  sign = if @directions[name] == :ascending { 1 } else { -1 }
+  visible = @model.filter(item => item.keys[name] is not none)
+  visible.sorted_by(item => sign * (item.keys[name] else 0))
 }
 
 fn Trial.run(edit self, step: Step, serial: Int) {
@@ -59,8 +62,9 @@ fn Trial.run(edit self, step: Step, serial: Int) {
       expect item == @model.remove(position)
       @follow(changes, item)
     }
-    :set_view(name) => {
-      @list.set_view(name, key_of)
+    :set_view(name, direction) => {
+      @list.set_view(name, key_of, direction)
+      @directions[name] = direction
       @copies[name] = @list.view(name).items()
     }
     :remove_view(name) => {
@@ -77,7 +81,7 @@ fn Trial.follow(edit self, changes: Changes<Name>, item: Item) {
   expect changes.map(((name, _)) => name) == @copies.keys()
   for (name, change) in changes {
     before = @copies[name].find_where(other => other.serial == item.serial)
-    after = filtered_and_sorted(@model, name).find(item)
+    after = @filtered_and_sorted(name).find(item)
     expect describes(change, before, after)
     change.replay(edit @copies[name], item)
   }
@@ -98,7 +102,7 @@ fn Trial.expect_agreement(self) {
   for name in 0..3 { expect @list.has_view(name) == @copies.has(name) }
   for name, replayed in @copies {
     view = @list.view(name)
-    expected = filtered_and_sorted(@model, name)
+    expected = @filtered_and_sorted(name)
     expect view.size() == expected.size and view.items() == expected and replayed == expected
     for row, item in expected {
       expect view.get(row) == item and view.position_of(row) == @model.find(item)
@@ -112,13 +116,13 @@ fn Trial.expect_agreement(self) {
 
 test "views, their copies and the reported changes agree with the model" (steps: Steps) {
   var trial = Trial {}
-  trial.run(:set_view(0), 0)
+  trial.run(:set_view(0, :ascending), 0)
   for serial, step in steps { trial.run(step, serial) }
 }
 
 test "they agree for every update of every list of three items" {
   var trial = Trial {}
-  trial.run(:set_view(0), 0)
+  trial.run(:set_view(0, each(Direction.all)), 0)
   for serial in 0..3 { trial.run(:push([each(none, 0, 1, 2), none, none]), serial) }
   trial.run(:update(each(0, 1, 2), [each(none, 0, 1, 2), none, none]), 3)
 }
