@@ -1,0 +1,7 @@
+#!/bin/sh
+# Edits a list of a million items, and checks its views. If an edit took time in proportion to the
+# list's length, this would run far past its limit.
+set -e
+mkdir -p tmp
+stet build bench/main.stet -o tmp/large
+timeout 120 tmp/large 1000000
