@@ -42,6 +42,8 @@ pub fn Rows.row_of(self, id: Id) -> Int? {
 // Puts an item of the source where its new key belongs, or hides it if it has none.
 pub fn Rows.place(edit self, source: CountedTree, id: Id, take key: SortKey?) -> Change {
   before = @row_of(id)
+  if before is some(row) and key == @keys[id] { return :updated(row) }
+
   if before is not none { @order.remove(id) }
   @set_key(id, key)
   after: Int? = if @keys[id] is none { none } else { @row_for(source, id) }
