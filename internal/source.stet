@@ -9,6 +9,7 @@ pub type Source<Item: Owned> {
   items: List<Item?>,
   vacant: List<Id>,
 }
+  claim @order.is_valid()
 
 pub fn Source.new() -> Source<Item> { Source { order: CountedTree.new(), items: [], vacant: [] } }
 
