@@ -39,14 +39,22 @@ pub type View<Item: Owned, SortKey: Ordered + Owned> {
 }
 
 pub fn LiveList.new() -> LiveList<Item, Name, SortKey> {
+  claim result.contents().size == 0 and result.views.size == 0
+
   LiveList { source: Source.new(), views: [] }
 }
 
-pub fn LiveList.size(self) -> Int { @source.size() }
+pub fn LiveList.size(self) -> Int {
+  claim result == @contents().size
+
+  @source.size()
+}
 
 // Returns none if the position is out of range. The item is read-only, since the views have to hear
 // of a change.
 pub fn LiveList.get(self, position: Int) -> read Item? {
+  claim identical(result, @contents().get(position))
+
   if not 0 <= position < @size() { return none }
   @source.item(@source.id_at(position))
 }
@@ -55,6 +63,8 @@ pub fn LiveList.get(self, position: Int) -> read Item? {
 pub fn LiveList.items<Item: Owned + Copy, Name: Equal + Copy + Owned, SortKey: Ordered + Owned>(
   self,
 ) -> List<Item> {
+  claim identical(result, @contents())
+
   List.filled_by(@size(), position => @source.item(@source.id_at(position)))
 }
 
@@ -66,6 +76,10 @@ pub fn LiveList.insert(
   key_of: fn(Name, Item) -> SortKey?,
 ) -> ignorable Changes<Name> {
   require 0 <= position <= @size()
+  claim identical(
+    @contents(),
+    (old self).contents()[..position] + [old item] + (old self).contents()[position..],
+  )
 
   @place(@source.insert(position, item), key_of)
 }
@@ -76,6 +90,8 @@ pub fn LiveList.push(
   take item: Item,
   key_of: fn(Name, Item) -> SortKey?,
 ) -> ignorable Changes<Name> {
+  claim identical(@contents(), (old self).contents() + [old item])
+
   @insert(@size(), item, key_of)
 }
 
@@ -87,6 +103,7 @@ pub fn LiveList.update(
   key_of: fn(Name, Item) -> SortKey?,
 ) -> ignorable Changes<Name> {
   require 0 <= position < @size()
+  claim identical(@contents(), (old self).contents().with_item_at(position, old item))
 
   id = @source.id_at(position)
   @source.replace(id, item)
@@ -96,6 +113,8 @@ pub fn LiveList.update(
 // Takes out the item at a position in the source.
 pub fn LiveList.remove(edit self, position: Int) -> ignorable (Item, Changes<Name>) {
   require 0 <= position < @size()
+  claim identical(result.0, (old self).contents()[position])
+  claim identical(@contents(), (old self).contents().without(position))
 
   id = @source.id_at(position)
   changes = @place(id, (_, _) => none)
@@ -110,6 +129,8 @@ pub fn LiveList.set_view(
   key_of: fn(Name, Item) -> SortKey?,
   direction: Direction = :ascending,
 ) {
+  claim identical(@contents(), (old self).contents())
+
   rows = Rows.new(@source.order, direction, id => key_of(name, @source.item(id)))
   match @find_view(name) {
     some(index) => @views[index].rows = rows
@@ -119,6 +140,8 @@ pub fn LiveList.set_view(
 
 // Returns whether there was such a view.
 pub fn LiveList.remove_view(edit self, name: Name) -> ignorable Bool {
+  claim identical(@contents(), (old self).contents())
+
   index = @find_view(name) else return false
   _ = @views.remove(index)
   true
@@ -138,6 +161,8 @@ fn LiveList.find_view(self, name: Name) -> Int? { @views.find_where(view => view
 
 // Asks for an item's key in each view, and puts it where it belongs there.
 fn LiveList.place(edit self, id: Size, key_of: fn(Name, Item) -> SortKey?) -> Changes<Name> {
+  claim identical(@source, old @source)
+
   var changes = List<(Name, Change)>()
   for edit view in @views {
     key = key_of(view.name, @source.item(id))
@@ -172,3 +197,8 @@ pub fn View.row_of(self, position: Int) -> Int? {
   if not 0 <= position < @source.size() { return none }
   @rows.row_of(@source.id_at(position))
 }
+
+// The claims above are written in terms of these definitions, which are never compiled.
+
+// The items of the source, in order.
+pub spec fn LiveList.contents(self) -> List<Item> { @source.contents() }

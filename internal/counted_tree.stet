@@ -36,6 +36,36 @@ pub spec fn CountedTree.rank(self, id: Int) -> Int {
   if 0 <= id < @spans.size { @spans[id].here } else { 0 }
 }
 
+// Whether this is an earlier tree with one id added at a position.
+pub spec fn CountedTree.adds_to(self, before: CountedTree, position: Int, id: Id) -> Bool {
+  0 <= position <= before.ids.size
+    and @ids == before.ids[..position] + [id] + before.ids[position..]
+    and @contains(id)
+    and @rank(id) == position
+    and every other: Id {
+      if other != id {
+        rank = before.rank(other)
+        @contains(other) == before.contains(other)
+          and (not @contains(other) or @rank(other) == rank + Int(rank >= position))
+      }
+    }
+}
+
+// Whether this is an earlier tree with one id taken out.
+pub spec fn CountedTree.takes_from(self, before: CountedTree, id: Id) -> Bool {
+  position = before.rank(id)
+  0 <= position < before.ids.size
+    and @ids == before.ids.without(position)
+    and not @contains(id)
+    and every other: Id {
+      if other != id {
+        rank = before.rank(other)
+        @contains(other) == before.contains(other)
+          and (not @contains(other) or @rank(other) == rank - Int(rank > position))
+      }
+    }
+}
+
 pub fn CountedTree.new() -> CountedTree {
   claim result.is_valid() and result.ids.size == 0
 
@@ -124,7 +154,7 @@ pub fn CountedTree.partition_point(self, is_before: fn(Id) -> Bool) -> Int {
 pub fn CountedTree.insert(edit self, position: Int, id: Id) {
   require 0 <= position <= @size(), not @has(id)
   proved require @is_valid()
-  claim @is_valid() and @ids == (old @ids)[..position] + [id] + (old @ids)[position..]
+  claim @is_valid() and @adds_to(old self, position, id)
 
   var parent: Id? = none, link = @root, start = 0, is_left = false
   while link is some(next) {
@@ -155,7 +185,7 @@ pub fn CountedTree.insert(edit self, position: Int, id: Id) {
 pub fn CountedTree.remove(edit self, id: Id) {
   require @has(id)
   proved require @is_valid()
-  claim @is_valid() and @ids == (old @ids).without((old self).rank(id))
+  claim @is_valid() and @takes_from(old self, id)
 
   node = @nodes[id]
   if node.left is none or node.right is none { return @splice_out(id) }

@@ -10,6 +10,31 @@ pub type Source<Item: Owned> {
   vacant: List<Id>,
 }
   claim @order.is_valid()
+  claim every id: Id {
+    @order.contains(id) == (id < @items.size and @items[id] is not none)
+  }
+  claim every id in @vacant { id < @items.size and @items[id] is none }
+  claim every j in 0..@vacant.size {
+    every i in 0..j { @vacant[i] != @vacant[j] }
+  }
+
+pub spec fn Source.value(self, id: Id) -> Item {
+  require @order.contains(id)
+
+  @items[id] else never
+}
+
+// All the items, in order.
+pub spec fn Source.contents(self) -> List<Item> { @order.ids.map(id => @value(id)) }
+
+// Whether the items that both have are the same, apart from the one with this id.
+pub spec fn Source.keeps_others(self, before: Source<Item>, id: Id) -> Bool {
+  every other: Id {
+    if other != id and @order.contains(other) and before.order.contains(other) {
+      identical(@value(other), before.value(other))
+    }
+  }
+}
 
 pub fn Source.new() -> Source<Item> { Source { order: CountedTree.new(), items: [], vacant: [] } }
 
@@ -22,15 +47,35 @@ pub fn Source.position_of(self, id: Id) -> Int { @order.position_of(id) }
 pub fn Source.item(self, id: Id) -> read Item { @items[id] else panic("the id is in use") }
 
 pub fn Source.insert(edit self, position: Int, take item: Item) -> Id {
+  proved require 0 <= position <= @order.ids.size
+  claim not (old @order).contains(result) and @order.adds_to(old @order, position, result)
+  claim identical(@value(result), old item) and @keeps_others(old self, result)
+  claim identical(
+    @contents(),
+    (old self).contents()[..position] + [old item] + (old self).contents()[position..],
+  )
+
   id = @vacant.pop() else Id(@items.size)
   if id == @items.size { @items.push(item) } else { @items[id] = item }
   @order.insert(position, id)
   id
 }
 
-pub fn Source.replace(edit self, id: Id, take item: Item) { @items[id] = item }
+pub fn Source.replace(edit self, id: Id, take item: Item) {
+  proved require @order.contains(id)
+  claim identical(@order, old @order)
+  claim identical(@value(id), old item) and @keeps_others(old self, id)
+  claim identical(@contents(), (old self).contents().with_item_at(@order.rank(id), old item))
+
+  @items[id] = item
+}
 
 pub fn Source.remove(edit self, id: Id) -> Item {
+  proved require @order.contains(id)
+  claim @order.takes_from(old @order, id)
+  claim identical(result, (old self).value(id)) and @keeps_others(old self, id)
+  claim identical(@contents(), (old self).contents().without((old @order).rank(id)))
+
   @order.remove(id)
   @vacant.push(id)
   @items[id].take() else panic("the id is in use")
