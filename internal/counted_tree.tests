@@ -1,7 +1,7 @@
 // Checks the links, the counts and the balance below a node, and returns the ids there in order.
 fn checked_ids(tree: CountedTree, link: Id?, parent: Id?) -> List<Id> {
   id = link else return []
-  node = tree.nodes[id]
+  node = tree.links.nodes[id]
   left = checked_ids(tree, node.left, id)
   right = checked_ids(tree, node.right, id)
   expect node.parent == parent and node.size == left.size + 1 + right.size
@@ -10,8 +10,8 @@ fn checked_ids(tree: CountedTree, link: Id?, parent: Id?) -> List<Id> {
 }
 
 fn expect_sequence(tree: CountedTree, ids: [Id]) {
-  expect checked_ids(tree, tree.root, none) == ids and tree.size() == ids.size
-  expect tree.nodes.count(node => node.size > 0) == ids.size
+  expect checked_ids(tree, tree.links.root, none) == ids and tree.size() == ids.size
+  expect tree.links.nodes.count(node => node.size > 0) == ids.size
   for position, id in ids {
     expect tree.has(id) and tree.id_at(position) == id and tree.position_of(id) == position
   }

@@ -8,8 +8,17 @@ part of counted_tree
 // A subtree holds the positions in start..end, and its top node is at the position `here`.
 spec data Span { start: Int = 0, here: Int = 0, end: Int = 0 }
 
+spec fn Links.is_valid(self) -> Bool { @is_shaped() and @has_true_counts() }
+
+spec fn Links.contains(self, id: Int) -> Bool { 0 <= id < @nodes.size and @nodes[id].size > 0 }
+
+// An id's index in `ids`, if it's there.
+spec fn Links.rank(self, id: Int) -> Int {
+  if 0 <= id < @spans.size { @spans[id].here } else { 0 }
+}
+
 // The links agree with the ids and the spans. This leaves out the counts, which an edit mends last.
-spec fn CountedTree.is_shaped(self) -> Bool {
+spec fn Links.is_shaped(self) -> Bool {
   @spans.size == @nodes.size
     and @covers(@root, none, 0, @ids.size)
     and (every id in 0..@nodes.size {
@@ -18,7 +27,7 @@ spec fn CountedTree.is_shaped(self) -> Bool {
     and every position, id in @ids { @contains(id) and @spans[id].here == position }
 }
 
-spec fn CountedTree.is_linked(self, id: Id) -> Bool {
+spec fn Links.is_linked(self, id: Id) -> Bool {
   require id < @nodes.size, @spans.size == @nodes.size
 
   node = @nodes[id]
@@ -35,7 +44,7 @@ spec fn CountedTree.is_linked(self, id: Id) -> Bool {
 }
 
 // Whether a link from this parent leads to a subtree of exactly these positions.
-spec fn CountedTree.covers(self, link: Id?, parent: Id?, start: Int, end: Int) -> Bool {
+spec fn Links.covers(self, link: Id?, parent: Id?, start: Int, end: Int) -> Bool {
   require @spans.size == @nodes.size
 
   id = link else return start == end
@@ -45,7 +54,7 @@ spec fn CountedTree.covers(self, link: Id?, parent: Id?, start: Int, end: Int) -
     and @spans[id].end == end
 }
 
-spec fn CountedTree.has_true_counts(self) -> Bool {
+spec fn Links.has_true_counts(self) -> Bool {
   require @spans.size == @nodes.size
 
   every id in 0..@nodes.size {
@@ -54,29 +63,29 @@ spec fn CountedTree.has_true_counts(self) -> Bool {
 }
 
 // Each count, apart from the stale one, is one more than the sum of its children's.
-spec fn CountedTree.adds_up_except(self, stale: Id?) -> Bool {
+spec fn Links.adds_up_except(self, stale: Id?) -> Bool {
   every id in 0..@nodes.size {
     if @contains(id) and stale != Id(id) { @adds_up(Id(id)) }
   }
 }
 
-spec fn CountedTree.adds_up(self, id: Id) -> Bool {
+spec fn Links.adds_up(self, id: Id) -> Bool {
   require id < @nodes.size
 
   @nodes[id].size == @count_at(@nodes[id].left) + 1 + @count_at(@nodes[id].right)
 }
 
-spec fn CountedTree.count_at(self, link: Id?) -> Int {
+spec fn Links.count_at(self, link: Id?) -> Int {
   if link is some(id) and id < @nodes.size { @nodes[id].size } else { 0 }
 }
 
 // Whether this is the link on one side of a parent, or else the link to the root.
-spec fn CountedTree.is_child_link(self, link: Id?, parent: Id?, is_left: Bool) -> Bool {
+spec fn Links.is_child_link(self, link: Id?, parent: Id?, is_left: Bool) -> Bool {
   above = parent else return link == @root
   @contains(above) and link == if is_left { @nodes[above].left } else { @nodes[above].right }
 }
 
-spec fn CountedTree.is_rearranged_from(self, before: CountedTree) -> Bool {
+spec fn Links.is_rearranged_from(self, before: Links) -> Bool {
   @is_shaped()
     and @ids == before.ids
     and @nodes.size == before.nodes.size
@@ -128,7 +137,7 @@ spec fn Span.narrowed(self, position: Int) -> Span {
 }
 
 // The gap before a position has just one empty link. This looks for it below a node.
-proof fn gap_has_one_link(tree: CountedTree, id: Id, position: Int) {
+proof fn gap_has_one_link(tree: Links, id: Id, position: Int) {
   require tree.is_shaped(), tree.contains(id)
   require tree.spans[id].start < position < tree.spans[id].end
   decreases tree.spans[id].end - tree.spans[id].start
@@ -146,7 +155,7 @@ proof fn gap_has_one_link(tree: CountedTree, id: Id, position: Int) {
 }
 
 // If every count adds up, each is the width of its node's span.
-proof fn count_is_true(tree: CountedTree, id: Id) {
+proof fn count_is_true(tree: Links, id: Id) {
   require tree.is_shaped(), tree.adds_up_except(none), tree.contains(id)
   decreases tree.spans[id].end - tree.spans[id].start
   claim tree.nodes[id].size == tree.spans[id].end - tree.spans[id].start
@@ -155,7 +164,7 @@ proof fn count_is_true(tree: CountedTree, id: Id) {
   if tree.nodes[id].right is some(right) { count_is_true(tree, right) }
 }
 
-proof fn counts_are_true(tree: CountedTree) {
+proof fn counts_are_true(tree: Links) {
   require tree.is_shaped(), tree.adds_up_except(none)
   claim tree.has_true_counts()
 
@@ -169,7 +178,7 @@ proof fn counts_are_true(tree: CountedTree) {
 }
 
 // The first node of a subtree has no left child.
-proof fn first_has_no_left(tree: CountedTree, id: Id) {
+proof fn first_has_no_left(tree: Links, id: Id) {
   require tree.is_shaped(), tree.contains(id)
   decreases tree.spans[id].end - tree.spans[id].start
   claim tree.nodes[tree.ids[tree.spans[id].start]].left is none
@@ -205,7 +214,7 @@ spec fn is_rotated_node(before: [Node], after: Node, other: Int, id: Id, parent:
 }
 
 // A rotation leaves a valid shape with the same ids, and spoils no count.
-proof fn rotation_keeps_shape(before: CountedTree, after: CountedTree, id: Id, parent: Id) {
+proof fn rotation_keeps_shape(before: Links, after: Links, id: Id, parent: Id) {
   require before.is_shaped(),
     before.contains(id),
     before.nodes[id].parent == parent,

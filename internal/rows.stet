@@ -10,7 +10,6 @@ pub type Rows<SortKey: Ordered + Owned> {
   keys: List<SortKey?>,
   order: CountedTree,
 }
-  claim @order.is_valid()
 
 // Sorts the ids that have a key. The source is the tree of all the ids, in the source's order.
 pub fn Rows.new(
@@ -18,8 +17,6 @@ pub fn Rows.new(
   direction: Direction,
   key_of: fn(Id) -> SortKey?,
 ) -> Rows<SortKey> {
-  proved require source.is_valid()
-
   var rows = Rows<SortKey> { direction, keys: [], order: CountedTree.new() }
   var visible = List<Id>()
   for position in 0..source.size() {

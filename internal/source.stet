@@ -9,7 +9,6 @@ pub type Source<Item: Owned> {
   items: List<Item?>,
   vacant: List<Id>,
 }
-  claim @order.is_valid()
   claim every id: Id {
     @order.contains(id) == (id < @items.size and @items[id] is not none)
   }
@@ -25,7 +24,7 @@ pub spec fn Source.value(self, id: Id) -> Item {
 }
 
 // All the items, in order.
-pub spec fn Source.contents(self) -> List<Item> { @order.ids.map(id => @value(id)) }
+pub spec fn Source.contents(self) -> List<Item> { @order.ids().map(id => @value(id)) }
 
 // Whether the items that both have are the same, apart from the one with this id.
 pub spec fn Source.keeps_others(self, before: Source<Item>, id: Id) -> Bool {
@@ -47,7 +46,7 @@ pub fn Source.position_of(self, id: Id) -> Int { @order.position_of(id) }
 pub fn Source.item(self, id: Id) -> read Item { @items[id] else panic("the id is in use") }
 
 pub fn Source.insert(edit self, position: Int, take item: Item) -> Id {
-  proved require 0 <= position <= @order.ids.size
+  proved require 0 <= position <= @order.ids().size
   claim not (old @order).contains(result) and @order.adds_to(old @order, position, result)
   claim identical(@value(result), old item) and @keeps_others(old self, result)
   claim identical(
