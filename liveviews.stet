@@ -29,6 +29,7 @@ pub type LiveList<Item: Owned, Name: Equal + Copy + Owned, SortKey: Ordered + Ow
   source: Source<Item>,
   views: List<NamedRows<Name, SortKey>>,
 }
+  claim every view in @views { view.rows.is_view_of(@source.order) }
 
 type NamedRows<Name: Owned, SortKey: Ordered + Owned> { name: Name, rows: Rows<SortKey> }
 
@@ -37,6 +38,7 @@ pub type View<Item: Owned, SortKey: Ordered + Owned> {
   source: read Source<Item>,
   rows: read Rows<SortKey>,
 }
+  claim @rows.is_view_of(@source.order)
 
 pub fn LiveList.new() -> LiveList<Item, Name, SortKey> {
   claim result.contents().size == 0 and result.views.size == 0
@@ -161,7 +163,17 @@ fn LiveList.find_view(self, name: Name) -> Int? { @views.find_where(view => view
 
 // Asks for an item's key in each view, and puts it where it belongs there.
 fn LiveList.place(edit self, id: Size, key_of: fn(Name, Item) -> SortKey?) -> Changes<Name> {
-  claim identical(@source, old @source)
+  proved require @source.order.contains(id)
+  claim identical(@source, old @source) and @views.size == old @views.size
+  claim every index, view in @views {
+    before = (old @views)[index]
+    identical(view.name, before.name)
+      and view.rows.direction == before.rows.direction
+      and identical(view.rows.key_at(id), key_of(view.name, @source.value(id)))
+      and every other: Size {
+        other == id or identical(view.rows.key_at(other), before.rows.key_at(other))
+      }
+  }
 
   var changes = List<(Name, Change)>()
   for edit view in @views {

@@ -51,10 +51,13 @@ pub fn CountedTree.id_at(self, position: Int) -> Id {
 pub fn CountedTree.position_of(self, id: Id) -> Int {
   require @has(id)
   claim result == @rank(id)
+  claim never panics
+  claim terminates
 
   var child = id, position = @links.size_of(@links.nodes[id].left)
   while @links.nodes[child].parent is some(parent) {
     invariant @contains(child) and position == @rank(id) - @links.spans[child].start
+    decreases @ids().size - (@links.spans[child].end - @links.spans[child].start)
 
     if @links.nodes[parent].right == child {
       position += @links.nodes[parent].size - @links.nodes[child].size

@@ -2,13 +2,13 @@
 
 import ./change { Change }
 import ./counted_tree { CountedTree, Id }
-import ./key_order { Direction, is_before }
+import ./key_order { Direction, is_before, is_stably_before }
 
 // The keys are indexed by id. An id has a key exactly when it's in the tree.
 pub type Rows<SortKey: Ordered + Owned> {
-  direction: Direction,
+  pub readonly direction: Direction,
   keys: List<SortKey?>,
-  order: CountedTree,
+  pub readonly order: CountedTree,
 }
 
 // Sorts the ids that have a key. The source is the tree of all the ids, in the source's order.
@@ -17,9 +17,20 @@ pub fn Rows.new(
   direction: Direction,
   key_of: fn(Id) -> SortKey?,
 ) -> Rows<SortKey> {
+  claim result.is_view_of(source) and result.direction == direction
+  claim every id in source.ids() { identical(result.key_at(id), key_of(id)) }
+
   var rows = Rows<SortKey> { direction, keys: [], order: CountedTree.new() }
   var visible = List<Id>()
   for position in 0..source.size() {
+    invariant rows.order.ids().size == 0 and rows.direction == direction
+    invariant every id in source.ids()[..position] { identical(rows.key_at(id), key_of(id)) }
+    invariant every id: Id { visible.has(id) == (rows.key_at(id) is not none) }
+    invariant every id in visible { source.contains(id) and source.rank(id) < position }
+    invariant every j in 0..visible.size {
+      every i in 0..j { source.rank(visible[i]) < source.rank(visible[j]) }
+    }
+
     id = source.id_at(position)
     rows.set_key(id, key_of(id))
     if rows.keys[id] is not none { visible.push(id) }
@@ -27,7 +38,16 @@ pub fn Rows.new(
 
   // The sort is stable, so ties stay in the source's order.
   visible.sort_with((a, b) => is_before(rows.key(a), rows.key(b), direction))
-  for row, id in visible { rows.order.insert(row, id) }
+  prove every j in 0..visible.size {
+    every i in 0..j { rows.precedes(source, visible[i], visible[j]) }
+  }
+
+  for row, id in visible {
+    invariant rows.order.ids() == visible[..row]
+
+    rows.order.insert(row, id)
+  }
+
   rows
 }
 
@@ -41,11 +61,19 @@ pub fn Rows.row_of(self, id: Id) -> Int? {
 
 // Puts an item of the source where its new key belongs, or hides it if it has none.
 pub fn Rows.place(edit self, source: CountedTree, id: Id, take key: SortKey?) -> Change {
+  proved require source.contains(id) and @is_view_of(source)
+  claim @is_view_of(source) and @direction == old @direction
+  claim identical(@key_at(id), old key)
+  claim every other: Id {
+    other == id or identical(@key_at(other), (old self).key_at(other))
+  }
+
   before = @row_of(id)
-  if before is some(row) and key == @keys[id] { return :updated(row) }
+  has_same_key = before is not none and key == @keys[id]
+  @set_key(id, key)
+  if has_same_key { return change.between(before, before) }
 
   if before is not none { @order.remove(id) }
-  @set_key(id, key)
   after: Int? = if @keys[id] is none { none } else { @row_for(source, id) }
   if after is some(row) { @order.insert(row, id) }
   change.between(before, after)
@@ -53,6 +81,14 @@ pub fn Rows.place(edit self, source: CountedTree, id: Id, take key: SortKey?) ->
 
 // Finds the row where an id belongs. It has its key already, but isn't in the tree yet.
 fn Rows.row_for(self, source: CountedTree, id: Id) -> Int {
+  proved require source.contains(id) and @is_sorted_in(source)
+  proved require @key_at(id) is not none and not @order.contains(id)
+  proved require every other in @order.ids() { @key_at(other) is not none }
+  claim 0 <= result <= @order.ids().size
+  claim every row, other in @order.ids() {
+    if row < result { @precedes(source, other, id) } else { @precedes(source, id, other) }
+  }
+
   key = @key(id)
   position = source.position_of(id)
   @order.partition_point(other => {
@@ -66,6 +102,43 @@ fn Rows.row_for(self, source: CountedTree, id: Id) -> Int {
 fn Rows.key(self, id: Id) -> read SortKey { @keys[id] else panic("a visible item has a key") }
 
 fn Rows.set_key(edit self, id: Id, take key: SortKey?) {
+  claim identical(@key_at(id), old key) and id < @keys.size
+  claim every other: Id {
+    other == id or identical(@key_at(other), (old self).key_at(other))
+  }
+
+  claim identical(@order, old @order) and @direction == old @direction
+
   while @keys.size <= id { @keys.push(none) }
   @keys[id] = key
+}
+
+// The claims above are written in terms of these definitions, which are never compiled.
+
+pub spec fn Rows.key_at(self, id: Id) -> SortKey? {
+  if id < @keys.size { @keys[id] } else { none }
+}
+
+// The tree has exactly the ids that have a key. They're all in the source, and are stably sorted.
+pub spec fn Rows.is_view_of(self, source: CountedTree) -> Bool {
+  @is_sorted_in(source) and every id: Id { @order.contains(id) == (@key_at(id) is not none) }
+}
+
+spec fn Rows.is_sorted_in(self, source: CountedTree) -> Bool {
+  (every id: Id {
+    if @order.contains(id) { source.contains(id) }
+  })
+    and every a: Id {
+      every b: Id {
+        if @order.contains(a) and @order.contains(b) and @order.rank(a) < @order.rank(b) {
+          @precedes(source, a, b)
+        }
+      }
+    }
+}
+
+spec fn Rows.precedes(self, source: CountedTree, a: Id, b: Id) -> Bool {
+  @key_at(a) is some(a_key)
+    and @key_at(b) is some(b_key)
+    and is_stably_before(a_key, source.rank(a), b_key, source.rank(b), @direction)
 }
