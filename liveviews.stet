@@ -10,7 +10,7 @@
 pub module
 
 import ./internal/change
-import ./internal/key_order
+import ./internal/key_order { is_stably_before }
 import ./internal/rows { Rows }
 import ./internal/source { Source }
 
@@ -30,6 +30,9 @@ pub type LiveList<Item: Owned, Name: Equal + Copy + Owned, SortKey: Ordered + Ow
   views: List<NamedRows<Name, SortKey>>,
 }
   claim every view in @views { view.rows.is_view_of(@source.order) }
+  claim every j in 0..@views.size {
+    every i in 0..j { @views[i].name != @views[j].name }
+  }
 
 type NamedRows<Name: Owned, SortKey: Ordered + Owned> { name: Name, rows: Rows<SortKey> }
 
@@ -41,7 +44,7 @@ pub type View<Item: Owned, SortKey: Ordered + Owned> {
   claim @rows.is_view_of(@source.order)
 
 pub fn LiveList.new() -> LiveList<Item, Name, SortKey> {
-  claim result.contents().size == 0 and result.views.size == 0
+  claim result.contents().size == 0 and result.names().size == 0
 
   LiveList { source: Source.new(), views: [] }
 }
@@ -78,10 +81,13 @@ pub fn LiveList.insert(
   key_of: fn(Name, Item) -> SortKey?,
 ) -> ignorable Changes<Name> {
   require 0 <= position <= @size()
-  claim identical(
-    @contents(),
-    (old self).contents()[..position] + [old item] + (old self).contents()[position..],
-  )
+  claim identical(@contents(), with_inserted((old self).contents(), position, old item))
+  claim identical(@names(), (old self).names())
+  claim every index, name in @names() {
+    before = (old self).view_at(index)
+    @view_at(index)
+      .sorts(with_inserted(before.keys(), position, key_of(name, old item)), before.direction())
+  }
 
   @place(@source.insert(position, item), key_of)
 }
@@ -106,6 +112,12 @@ pub fn LiveList.update(
 ) -> ignorable Changes<Name> {
   require 0 <= position < @size()
   claim identical(@contents(), (old self).contents().with_item_at(position, old item))
+  claim identical(@names(), (old self).names())
+  claim every index, name in @names() {
+    before = (old self).view_at(index)
+    @view_at(index)
+      .sorts(before.keys().with_item_at(position, key_of(name, old item)), before.direction())
+  }
 
   id = @source.id_at(position)
   @source.replace(id, item)
@@ -117,6 +129,11 @@ pub fn LiveList.remove(edit self, position: Int) -> ignorable (Item, Changes<Nam
   require 0 <= position < @size()
   claim identical(result.0, (old self).contents()[position])
   claim identical(@contents(), (old self).contents().without(position))
+  claim identical(@names(), (old self).names())
+  claim every index in 0..@names().size {
+    before = (old self).view_at(index)
+    @view_at(index).sorts(before.keys().without(position), before.direction())
+  }
 
   id = @source.id_at(position)
   changes = @place(id, (_, _) => none)
@@ -132,6 +149,17 @@ pub fn LiveList.set_view(
   direction: Direction = :ascending,
 ) {
   claim identical(@contents(), (old self).contents())
+  claim identical(
+    @names(),
+    (old self).names() + if (old self).has_view(name) { [] } else { [name] },
+  )
+  claim every index in 0..@names().size {
+    if index == @index_of(name) {
+      @view_at(index).sorts(@contents().map(item => key_of(name, item)), direction)
+    } else {
+      identical(@view_at(index), (old self).view_at(index))
+    }
+  }
 
   rows = Rows.new(@source.order, direction, id => key_of(name, @source.item(id)))
   match @find_view(name) {
@@ -143,17 +171,28 @@ pub fn LiveList.set_view(
 // Returns whether there was such a view.
 pub fn LiveList.remove_view(edit self, name: Name) -> ignorable Bool {
   claim identical(@contents(), (old self).contents())
+  claim result == (old self).has_view(name)
+  claim identical(
+    @views,
+    if (old self).index_of(name) is some(index) { (old @views).without(index) } else { old @views },
+  )
 
   index = @find_view(name) else return false
   _ = @views.remove(index)
   true
 }
 
-pub fn LiveList.has_view(self, name: Name) -> Bool { @find_view(name) is not none }
+pub fn LiveList.has_view(self, name: Name) -> Bool {
+  claim result == (@index_of(name) is not none)
+
+  @find_view(name) is not none
+}
 
 pub fn LiveList.view(self, name: Name) -> View<Item, SortKey> {
   from self
   require @has_view(name)
+  claim @index_of(name) is some(index) and identical(result, @view_at(index))
+  claim identical(result.source_contents(), @contents()) and result.is_filtered_and_sorted()
 
   index = @find_view(name) else panic("the view exists")
   View { source: @source, rows: @views[index].rows }
@@ -185,27 +224,39 @@ fn LiveList.place(edit self, id: Size, key_of: fn(Name, Item) -> SortKey?) -> Ch
 }
 
 // The number of rows.
-pub fn View.size(self) -> Int { @rows.size() }
+pub fn View.size(self) -> Int {
+  claim result == @positions().size
+
+  @rows.size()
+}
 
 // Returns the item on a row, or none if the row is out of range.
 pub fn View.get(self, row: Int) -> read Item? {
+  claim identical(result, @contents().get(row))
+
   if not 0 <= row < @size() { return none }
   @source.item(@rows.id_at(row))
 }
 
 // Returns copies of the visible items, in the view's order.
 pub fn View.items<Item: Owned + Copy, SortKey: Ordered + Owned>(self) -> List<Item> {
+  claim identical(result, @contents())
+
   List.filled_by(@size(), row => @source.item(@rows.id_at(row)))
 }
 
 // Returns the source position of the item on a row, or none if the row is out of range.
 pub fn View.position_of(self, row: Int) -> Int? {
+  claim result == @positions().get(row)
+
   if not 0 <= row < @size() { return none }
   @source.position_of(@rows.id_at(row))
 }
 
 // Returns the row of the item at a source position, or none if it's hidden or out of range.
 pub fn View.row_of(self, position: Int) -> Int? {
+  claim result == @positions().find(position)
+
   if not 0 <= position < @source.size() { return none }
   @rows.row_of(@source.id_at(position))
 }
@@ -214,3 +265,60 @@ pub fn View.row_of(self, position: Int) -> Int? {
 
 // The items of the source, in order.
 pub spec fn LiveList.contents(self) -> List<Item> { @source.contents() }
+
+// The names of the views, in the order that they were added.
+pub spec fn LiveList.names(self) -> List<Name> { @views.map(view => view.name) }
+
+pub spec fn LiveList.index_of(self, name: Name) -> Int? {
+  @names().find_where(other => other == name)
+}
+
+pub spec fn LiveList.view_at(self, index: Int) -> View<Item, SortKey> {
+  require 0 <= index < @views.size
+
+  View { source: @source, rows: @views[index].rows }
+}
+
+pub spec fn View.source_contents(self) -> List<Item> { @source.contents() }
+
+// For each position in the source, the key that its item was last given in this view.
+pub spec fn View.keys(self) -> List<SortKey?> { @source.order.ids().map(id => @rows.key_at(id)) }
+
+pub spec fn View.direction(self) -> Direction { @rows.direction }
+
+// For each row, the position in the source that it shows.
+pub spec fn View.positions(self) -> List<Int> {
+  @rows.order.ids().map(id => @source.order.rank(id))
+}
+
+// For each row, the item that it shows.
+pub spec fn View.contents(self) -> List<Item> {
+  @positions().map(position => @source_contents()[position])
+}
+
+// Whether these are the keys and the direction that the view goes by.
+pub spec fn View.sorts(self, keys: [SortKey?], direction: Direction) -> Bool {
+  identical(@keys(), keys) and @direction() == direction
+}
+
+// The rows show just the positions that have a key, and every two rows are in the order that a
+// stable sort gives them. That order is strict, so no position is shown twice.
+pub spec fn View.is_filtered_and_sorted(self) -> Bool {
+  keys = @keys()
+  positions = @positions()
+  (every position, key in keys { positions.has(position) == (key is not none) })
+    and (every position in positions { 0 <= position < keys.size })
+    and every row, position in positions {
+      every earlier in positions[..row] {
+        keys[earlier] is some(a)
+          and keys[position] is some(b)
+          and is_stably_before(a, earlier, b, position, @direction())
+      }
+    }
+}
+
+pub spec fn with_inserted<T: Exact>(items: [T], at: Int, item: T) -> List<T> {
+  require 0 <= at <= items.size
+
+  items[..at] + [item] + items[at..]
+}
