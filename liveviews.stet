@@ -9,7 +9,9 @@
 
 pub module
 
-import ./internal/change
+part internal/view_lemmas
+
+import ./internal/change { with_inserted }
 import ./internal/key_order { is_stably_before }
 import ./internal/rows { Rows }
 import ./internal/source { Source }
@@ -89,6 +91,17 @@ pub fn LiveList.insert(
       .sorts(with_inserted(before.keys(), position, key_of(name, old item)), before.direction())
   }
 
+  claim identical(result.map(((name, _)) => name), @names())
+  claim every index, (_, change) in result {
+    (before, after) = ((old self).view_at(index), @view_at(index))
+    change.describes(none, after.positions().find(position))
+      and change.turns(before.contents(), old item, after.contents())
+  } by {
+    id = @source.order.ids()[position]
+    row_is_found(@view_at(index), id)
+    items_follow_ids((old self).view_at(index), @view_at(index), id, old item, change)
+  }
+
   @place(@source.insert(position, item), key_of)
 }
 
@@ -119,6 +132,18 @@ pub fn LiveList.update(
       .sorts(before.keys().with_item_at(position, key_of(name, old item)), before.direction())
   }
 
+  claim identical(result.map(((name, _)) => name), @names())
+  claim every index, (_, change) in result {
+    (before, after) = ((old self).view_at(index), @view_at(index))
+    change.describes(before.positions().find(position), after.positions().find(position))
+      and change.turns(before.contents(), old item, after.contents())
+  } by {
+    id = @source.order.ids()[position]
+    row_is_found((old self).view_at(index), id)
+    row_is_found(@view_at(index), id)
+    items_follow_ids((old self).view_at(index), @view_at(index), id, old item, change)
+  }
+
   id = @source.id_at(position)
   @source.replace(id, item)
   @place(id, key_of)
@@ -133,6 +158,17 @@ pub fn LiveList.remove(edit self, position: Int) -> ignorable (Item, Changes<Nam
   claim every index in 0..@names().size {
     before = (old self).view_at(index)
     @view_at(index).sorts(before.keys().without(position), before.direction())
+  }
+
+  claim identical(result.1.map(((name, _)) => name), @names())
+  claim every index, (_, change) in result.1 {
+    (before, after) = ((old self).view_at(index), @view_at(index))
+    change.describes(before.positions().find(position), none)
+      and change.turns(before.contents(), result.0, after.contents())
+  } by {
+    id = (old @source).order.ids()[position]
+    row_is_found((old self).view_at(index), id)
+    items_follow_ids((old self).view_at(index), @view_at(index), id, result.0, change)
   }
 
   id = @source.id_at(position)
@@ -212,6 +248,14 @@ fn LiveList.place(edit self, id: Size, key_of: fn(Name, Item) -> SortKey?) -> Ch
       and every other: Size {
         other == id or identical(view.rows.key_at(other), before.rows.key_at(other))
       }
+  }
+
+  claim result.size == @views.size
+  claim every index, (name, change) in result {
+    (before, after) = ((old @views)[index].rows, @views[index].rows)
+    identical(name, @views[index].name)
+      and change.describes(before.row_at(id), after.row_at(id))
+      and change.turns(before.order.ids(), id, after.order.ids())
   }
 
   var changes = List<(Name, Change)>()
@@ -315,10 +359,4 @@ pub spec fn View.is_filtered_and_sorted(self) -> Bool {
           and is_stably_before(a, earlier, b, position, @direction())
       }
     }
-}
-
-pub spec fn with_inserted<T: Exact>(items: [T], at: Int, item: T) -> List<T> {
-  require 0 <= at <= items.size
-
-  items[..at] + [item] + items[at..]
 }

@@ -9,6 +9,8 @@ pub type Change =
 
 // Names the change, given the item's row before and after the edit.
 pub fn between(before: Int?, after: Int?) -> Change {
+  claim result.describes(before, after)
+
   match (before, after) {
     (none, none) => :unchanged
     (none, some(row)) => :inserted(row)
@@ -20,6 +22,8 @@ pub fn between(before: Int?, after: Int?) -> Change {
 // Makes the same change to a copy of the view, which has to have had all the earlier ones. The item
 // is the one that was edited, or whatever the copy holds for it.
 pub fn Change.replay<T: Copy + Owned>(self, edit rows: List<T>, item: T) {
+  claim @turns(old rows, item, rows)
+
   match self {
     :inserted(row) => rows.insert(row, item)
     :removed(row) => _ = rows.remove(row)
@@ -30,4 +34,38 @@ pub fn Change.replay<T: Copy + Owned>(self, edit rows: List<T>, item: T) {
     }
     :unchanged => {}
   }
+}
+
+// The claims above are written in terms of these definitions, which are never compiled.
+
+// Whether this is the truth about an item that had one row, or none, and now has another.
+pub spec fn Change.describes(self, before: Int?, after: Int?) -> Bool {
+  match self {
+    :inserted(row) => before is none and after == row
+    :removed(row) => before == row and after is none
+    :updated(row) => before == row and after == row
+    :moved(row, new_row) => before == row and after == new_row and row != new_row
+    :unchanged => before is none and after is none
+  }
+}
+
+// Whether this change's rows are in range for one list, and making it there gives the other.
+pub spec fn Change.turns<T: Exact>(self, before: [T], item: T, after: [T]) -> Bool {
+  match self {
+    :inserted(row) => 0 <= row <= before.size and identical(after, with_inserted(before, row, item))
+    :removed(row) => 0 <= row < before.size and identical(after, before.without(row))
+    :updated(row) => 0 <= row < before.size and identical(after, before.with_item_at(row, item))
+    :moved(row, new_row) => {
+      0 <= row < before.size
+        and 0 <= new_row < before.size
+        and identical(after, with_inserted(before.without(row), new_row, item))
+    }
+    :unchanged => identical(after, before)
+  }
+}
+
+pub spec fn with_inserted<T: Exact>(items: [T], at: Int, item: T) -> List<T> {
+  require 0 <= at <= items.size
+
+  items[..at] + [item] + items[at..]
 }

@@ -63,6 +63,8 @@ pub fn Rows.row_of(self, id: Id) -> Int? {
 pub fn Rows.place(edit self, source: CountedTree, id: Id, take key: SortKey?) -> Change {
   proved require source.contains(id) and @is_view_of(source)
   claim @is_view_of(source) and @direction == old @direction
+  claim result.describes((old self).row_at(id), @row_at(id))
+  claim result.turns((old @order).ids(), id, @order.ids())
   claim identical(@key_at(id), old key)
   claim every other: Id {
     other == id or identical(@key_at(other), (old self).key_at(other))
@@ -117,6 +119,10 @@ fn Rows.set_key(edit self, id: Id, take key: SortKey?) {
 
 pub spec fn Rows.key_at(self, id: Id) -> SortKey? {
   if id < @keys.size { @keys[id] } else { none }
+}
+
+pub spec fn Rows.row_at(self, id: Id) -> Int? {
+  if @order.contains(id) { @order.rank(id) } else { none }
 }
 
 // The tree has exactly the ids that have a key. They're all in the source, and are stably sorted.

@@ -1,0 +1,35 @@
+// The code works with ids, while the claims of liveviews.stet speak of positions and items. These
+// lemmas connect the two.
+
+part of liveviews
+
+proof fn row_is_found<Item: Owned, SortKey: Ordered + Owned>(view: View<Item, SortKey>, id: Size) {
+  require view.source.order.contains(id)
+  claim view.positions().find(view.source.order.rank(id)) == view.rows.row_at(id)
+}
+
+proof fn rows_show_their_ids<Item: Owned, SortKey: Ordered + Owned>(view: View<Item, SortKey>) {
+  claim view.contents().size == view.rows.order.ids().size
+  claim every row, id in view.rows.order.ids() {
+    identical(view.contents()[row], view.source.value(id))
+  }
+}
+
+// A change that's right for a view's ids is right for its items too.
+proof fn items_follow_ids<Item: Owned, SortKey: Ordered + Owned>(
+  before: View<Item, SortKey>,
+  after: View<Item, SortKey>,
+  id: Size,
+  item: Item,
+  change: Change,
+) {
+  require change.describes(before.rows.row_at(id), after.rows.row_at(id))
+  require change.turns(before.rows.order.ids(), id, after.rows.order.ids())
+  require after.source.keeps_others(before.source, id)
+  require if after.source.order.contains(id) { identical(after.source.value(id), item) }
+  claim change.turns(before.contents(), item, after.contents())
+
+  rows_show_their_ids(before)
+  rows_show_their_ids(after)
+  cases change
+}
