@@ -224,13 +224,13 @@ pub fn LiveList.has_view(self, name: Name) -> Bool {
   @find_view(name) is not none
 }
 
+// Panics if no view has this name.
 pub fn LiveList.view(self, name: Name) -> View<Item, SortKey> {
   from self
-  require @has_view(name)
   claim @index_of(name) is some(index) and identical(result, @view_at(index))
   claim identical(result.source_contents(), @contents()) and result.is_filtered_and_sorted()
 
-  index = @find_view(name) else panic("the view exists")
+  index = @find_view(name) else panic("the list has no view with this name")
   View { source: @source, rows: @views[index].rows }
 }
 
@@ -238,7 +238,7 @@ fn LiveList.find_view(self, name: Name) -> Int? { @views.find_where(view => view
 
 // Asks for an item's key in each view, and puts it where it belongs there.
 fn LiveList.place(edit self, id: Size, key_of: fn(Name, Item) -> SortKey?) -> Changes<Name> {
-  proved require @source.order.contains(id)
+  require @source.order.has(id)
   claim identical(@source, old @source) and @views.size == old @views.size
   claim every index, view in @views {
     before = (old @views)[index]

@@ -1,4 +1,7 @@
 // The rows of one view: the ids of its visible items, in the order that they're shown.
+//
+// The claims here are conditional, because a `proved require` on generic code would have to be
+// proved again by each program that imports the package, for its own types and closures.
 
 import ./change { Change }
 import ./counted_tree { CountedTree, Id }
@@ -61,8 +64,9 @@ pub fn Rows.row_of(self, id: Id) -> Int? {
 
 // Puts an item of the source where its new key belongs, or hides it if it has none.
 pub fn Rows.place(edit self, source: CountedTree, id: Id, take key: SortKey?) -> Change {
-  proved require source.contains(id) and @is_view_of(source)
-  claim @is_view_of(source) and @direction == old @direction
+  require source.has(id)
+  claim if (old self).is_view_of(source) { @is_view_of(source) }
+  claim @direction == old @direction
   claim result.describes((old self).row_at(id), @row_at(id))
   claim result.turns((old @order).ids(), id, @order.ids())
   claim identical(@key_at(id), old key)
@@ -76,6 +80,12 @@ pub fn Rows.place(edit self, source: CountedTree, id: Id, take key: SortKey?) ->
   if has_same_key { return change.between(before, before) }
 
   if before is not none { @order.remove(id) }
+
+  // The other rows are still in order, so the search can rely on them.
+  prove if (old self).is_view_of(source) {
+    @is_sorted_in(source) and @order.ids().all(other => @key_at(other) is not none)
+  }
+
   after: Int? = if @keys[id] is none { none } else { @row_for(source, id) }
   if after is some(row) { @order.insert(row, id) }
   change.between(before, after)
@@ -83,12 +93,12 @@ pub fn Rows.place(edit self, source: CountedTree, id: Id, take key: SortKey?) ->
 
 // Finds the row where an id belongs. It has its key already, but isn't in the tree yet.
 fn Rows.row_for(self, source: CountedTree, id: Id) -> Int {
-  proved require source.contains(id) and @is_sorted_in(source)
-  proved require @key_at(id) is not none and not @order.contains(id)
-  proved require every other in @order.ids() { @key_at(other) is not none }
+  require source.has(id), not @order.has(id)
   claim 0 <= result <= @order.ids().size
-  claim every row, other in @order.ids() {
-    if row < result { @precedes(source, other, id) } else { @precedes(source, id, other) }
+  claim if @is_sorted_in(source) and @order.ids().all(other => @key_at(other) is not none) {
+    every row, other in @order.ids() {
+      if row < result { @precedes(source, other, id) } else { @precedes(source, id, other) }
+    }
   }
 
   key = @key(id)

@@ -46,7 +46,7 @@ pub fn Source.position_of(self, id: Id) -> Int { @order.position_of(id) }
 pub fn Source.item(self, id: Id) -> read Item { @items[id] else panic("the id is in use") }
 
 pub fn Source.insert(edit self, position: Int, take item: Item) -> Id {
-  proved require 0 <= position <= @order.ids().size
+  require 0 <= position <= @size()
   claim not (old @order).contains(result) and @order.adds_to(old @order, position, result)
   claim identical(@value(result), old item) and @keeps_others(old self, result)
   claim identical(
@@ -61,7 +61,7 @@ pub fn Source.insert(edit self, position: Int, take item: Item) -> Id {
 }
 
 pub fn Source.replace(edit self, id: Id, take item: Item) {
-  proved require @order.contains(id)
+  require @order.has(id)
   claim identical(@order, old @order)
   claim identical(@value(id), old item) and @keeps_others(old self, id)
   claim identical(@contents(), (old self).contents().with_item_at(@order.rank(id), old item))
@@ -70,7 +70,7 @@ pub fn Source.replace(edit self, id: Id, take item: Item) {
 }
 
 pub fn Source.remove(edit self, id: Id) -> Item {
-  proved require @order.contains(id)
+  require @order.has(id)
   claim @order.takes_from(old @order, id)
   claim identical(result, (old self).value(id)) and @keeps_others(old self, id)
   claim identical(@contents(), (old self).contents().without((old @order).rank(id)))
