@@ -28,12 +28,15 @@ pub fn CountedTree.has(self, id: Id) -> Bool {
 pub fn CountedTree.id_at(self, position: Int) -> Id {
   require 0 <= position < @size()
   claim result == @ids()[position]
+  claim never panics
+  claim terminates
 
   var link = @links.root, start = 0
   loop {
     invariant link is some(top)
       and @contains(top)
       and @links.spans[top].start == start <= position < @links.spans[top].end
+    decreases @links.size_of(link)
 
     id = link else panic("the counts cover every position")
     node = @links.nodes[id]
@@ -74,6 +77,7 @@ pub fn CountedTree.partition_point(self, is_before: fn(Id) -> Bool) -> Int {
   claim 0 <= result <= @ids().size
   claim result == 0 or is_before(@ids()[result - 1])
   claim result == @ids().size or not is_before(@ids()[result])
+  claim terminates
 
   var link = @links.root, passed = 0
   while link is some(id) {
@@ -83,6 +87,7 @@ pub fn CountedTree.partition_point(self, is_before: fn(Id) -> Bool) -> Int {
     invariant 0 <= passed <= end <= @ids().size
     invariant passed == 0 or is_before(@ids()[passed - 1])
     invariant end == @ids().size or not is_before(@ids()[end])
+    decreases @links.size_of(link)
 
     node = @links.nodes[id]
     if is_before(id) {
@@ -99,6 +104,8 @@ pub fn CountedTree.partition_point(self, is_before: fn(Id) -> Bool) -> Int {
 pub fn CountedTree.insert(edit self, position: Int, id: Id) {
   require 0 <= position <= @size(), not @has(id)
   claim @adds_to(old self, position, id)
+  claim never panics
+  claim terminates
 
   var parent: Id? = none, link = @links.root, start = 0, is_left = false
   while link is some(next) {
@@ -109,6 +116,8 @@ pub fn CountedTree.insert(edit self, position: Int, id: Id) {
     invariant if parent is some(above) {
       if is_left { end == @rank(above) } else { start == @rank(above) + 1 }
     }
+
+    decreases @links.size_of(link)
 
     node = @links.nodes[next]
     here = start + @links.size_of(node.left)
@@ -129,6 +138,8 @@ pub fn CountedTree.insert(edit self, position: Int, id: Id) {
 pub fn CountedTree.remove(edit self, id: Id) {
   require @has(id)
   claim @takes_from(old self, id)
+  claim never panics
+  claim terminates
 
   node = @links.nodes[id]
   if node.left is none or node.right is none { return @links.splice_out(id) }

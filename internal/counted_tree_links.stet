@@ -53,7 +53,9 @@ fn Links.splice_out(edit self, id: Id) {
   proved require @nodes[id].left is none or @nodes[id].right is none
   claim @is_valid() and @ids == (old @ids).without((old self).rank(id))
   claim @nodes.size == old @nodes.size
+  claim never panics
 
+  prove @is_linked(id)
   node = @nodes[id]
   @replace_subtree(id, node.left else node.right)
   @nodes[id] = Node {}
@@ -70,6 +72,7 @@ fn Links.substitute(edit self, id: Id, newcomer: Id) {
     and newcomer < @nodes.size
     and not @contains(newcomer)
   claim @is_valid() and @ids == (old @ids).with_item_at((old self).rank(id), newcomer)
+  claim never panics
 
   node = @nodes[id]
   @replace_subtree(id, newcomer)
@@ -86,7 +89,10 @@ fn Links.repair_from(edit self, lowest: Id?) {
   proved require @is_shaped() and @adds_up_except(lowest)
   proved require if lowest is some(id) { @contains(id) }
   claim @is_valid() and @ids == old @ids and @nodes.size == old @nodes.size
+  claim never panics
 
+  // No count can overflow, since there are no more ids than nodes.
+  proof pigeonhole_in_range(@ids, id => Int(id), 0, @nodes.size)
   var link = lowest
   while link is some(id) {
     invariant @is_shaped()
@@ -94,7 +100,16 @@ fn Links.repair_from(edit self, lowest: Id?) {
       and @ids == old @ids
       and @nodes.size == old @nodes.size
     invariant if link is some(stale) { @contains(stale) }
+    decreases if link is some(stale) {
+      @ids.size + 1 - (@spans[stale].end - @spans[stale].start)
+    } else {
+      0
+    }
 
+    prove @is_linked(id)
+    proof if @nodes[id].left is some(left) { count_is_true(self, left, id) }
+    proof if @nodes[id].right is some(right) { count_is_true(self, right, id) }
+    prove @count_at(@nodes[id].left) + 1 + @count_at(@nodes[id].right) <= @nodes.size
     link = @nodes[id].parent
     @recount(id)
     @rebalance(id)
@@ -111,7 +126,10 @@ fn Links.recount(edit self, id: Id) {
 fn Links.rebalance(edit self, id: Id) {
   proved require @is_shaped() and @contains(id) and @adds_up_except(@nodes[id].parent)
   claim @is_rearranged_from(old self) and @adds_up_except((old @nodes)[id].parent)
+  claim if (old @nodes)[id].parent is some(above) { @spans[above] == (old @spans)[above] }
+  claim never panics
 
+  prove @is_linked(id)
   node = @nodes[id]
   if node.left is some(left) and @outweighs(left, node.right) {
     @lift(left, inner: @nodes[left].right, outer: @nodes[left].left)
@@ -130,7 +148,10 @@ fn Links.lift(edit self, heavy: Id, inner: Id?, outer: Id?) {
   proved require @is_shaped() and @contains(heavy) and @nodes[heavy].parent is not none
   proved require @adds_up_except(@nodes[top].parent)
   proved require inner == @nodes[heavy].left or inner == @nodes[heavy].right
+  proved require outer == @nodes[heavy].left or outer == @nodes[heavy].right
   claim @is_rearranged_from(old self) and @adds_up_except((old @nodes)[top].parent)
+  claim if (old @nodes)[top].parent is some(above) { @spans[above] == (old @spans)[above] }
+  claim never panics
 
   if inner is some(middle) and @weight_of(middle) >= double_rotation_ratio * @weight_of(outer) {
     @rotate_up(middle)
@@ -146,6 +167,8 @@ fn Links.rotate_up(edit self, id: Id) {
   proved require @is_shaped() and @contains(id) and @nodes[id].parent is not none
   proved require @adds_up(id) and @adds_up(above)
   claim @is_rearranged_from(old self) and @nodes[id].parent == (old @nodes)[above].parent
+  claim @spans == rotated(old @spans, id, above)
+  claim never panics
   claim every other in 0..@nodes.size {
     if @contains(other) and (old self).adds_up(Id(other)) { @adds_up(Id(other)) }
   }

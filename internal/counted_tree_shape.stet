@@ -154,14 +154,18 @@ proof fn gap_has_one_link(tree: Links, id: Id, position: Int) {
   }
 }
 
-// If every count adds up, each is the width of its node's span.
-proof fn count_is_true(tree: Links, id: Id) {
-  require tree.is_shaped(), tree.adds_up_except(none), tree.contains(id)
+// A count is the width of its node's span, unless the stale one is in that span.
+proof fn count_is_true(tree: Links, id: Id, stale: Id?) {
+  require tree.is_shaped(), tree.adds_up_except(stale), tree.contains(id)
+  require if stale is some(other) {
+    not tree.spans[id].start <= tree.rank(other) < tree.spans[id].end
+  }
+
   decreases tree.spans[id].end - tree.spans[id].start
   claim tree.nodes[id].size == tree.spans[id].end - tree.spans[id].start
 
-  if tree.nodes[id].left is some(left) { count_is_true(tree, left) }
-  if tree.nodes[id].right is some(right) { count_is_true(tree, right) }
+  if tree.nodes[id].left is some(left) { count_is_true(tree, left, stale) }
+  if tree.nodes[id].right is some(right) { count_is_true(tree, right, stale) }
 }
 
 proof fn counts_are_true(tree: Links) {
@@ -173,7 +177,7 @@ proof fn counts_are_true(tree: Links) {
       tree.nodes[id].size == tree.spans[id].end - tree.spans[id].start
     }
   } by {
-    count_is_true(tree, Id(id))
+    count_is_true(tree, Id(id), none)
   }
 }
 
