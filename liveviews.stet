@@ -102,7 +102,8 @@ pub fn LiveList.insert(
     items_follow_ids((old self).view_at(index), @view_at(index), id, old item, change)
   }
 
-  @place(@source.insert(position, item), key_of)
+  keys = @ask_for_keys(item, key_of)
+  @place(@source.insert(position, item), keys)
 }
 
 // Adds an item at the end of the source.
@@ -144,9 +145,10 @@ pub fn LiveList.update(
     items_follow_ids((old self).view_at(index), @view_at(index), id, old item, change)
   }
 
+  keys = @ask_for_keys(item, key_of)
   id = @source.id_at(position)
   @source.replace(id, item)
-  @place(id, key_of)
+  @place(id, keys)
 }
 
 // Takes out the item at a position in the source.
@@ -172,7 +174,7 @@ pub fn LiveList.remove(edit self, position: Int) -> ignorable (Item, Changes<Nam
   }
 
   id = @source.id_at(position)
-  changes = @place(id, (_, _) => none)
+  changes = @place(id, List.filled_by(@views.size, _ => none))
   (@source.remove(id), changes)
 }
 
@@ -236,15 +238,21 @@ pub fn LiveList.view(self, name: Name) -> View<Item, SortKey> {
 
 fn LiveList.find_view(self, name: Name) -> Int? { @views.find_where(view => view.name == name) }
 
-// Asks for an item's key in each view, and puts it where it belongs there.
-fn LiveList.place(edit self, id: Size, key_of: fn(Name, Item) -> SortKey?) -> Changes<Name> {
-  require @source.order.has(id)
+// An edit does this before it changes anything. A program may outlive a panic in key_of, as a web
+// page does, and its views mustn't be left half updated.
+fn LiveList.ask_for_keys(self, item: Item, key_of: fn(Name, Item) -> SortKey?) -> List<SortKey?> {
+  @views.map(view => key_of(view.name, item))
+}
+
+// Puts an item where it belongs in each view, given its key for each.
+fn LiveList.place(edit self, id: Size, take keys: List<SortKey?>) -> Changes<Name> {
+  require @source.order.has(id), keys.size == @views.size
   claim identical(@source, old @source) and @views.size == old @views.size
   claim every index, view in @views {
     before = (old @views)[index]
     identical(view.name, before.name)
       and view.rows.direction == before.rows.direction
-      and identical(view.rows.key_at(id), key_of(view.name, @source.value(id)))
+      and identical(view.rows.key_at(id), (old keys)[index])
       and every other: Size {
         other == id or identical(view.rows.key_at(other), before.rows.key_at(other))
       }
@@ -259,8 +267,8 @@ fn LiveList.place(edit self, id: Size, key_of: fn(Name, Item) -> SortKey?) -> Ch
   }
 
   var changes = List<(Name, Change)>()
-  for edit view in @views {
-    key = key_of(view.name, @source.item(id))
+  for index, key in take keys {
+    edit view = @views[index]
     changes.push((view.name, view.rows.place(@source.order, id, key)))
   }
 

@@ -119,3 +119,13 @@ test "float keys are ordered as std's stable sort orders them" (picks: [u8; 12])
   for item in reverse 0..keys.size { list.insert(0, item, (_, _) => keys[item]) }
   expect list.view("all").items() == list.items().sorted_by(item => keys[item])
 }
+
+test "key_of is asked once for each view, and only about the item that's edited" {
+  var birds = birds_with([:long_only, :by_name]), asked = List<(Tab, Text)>()
+  birds.update(2, "dove", (tab, bird) => {
+    asked.push((tab, bird))
+    bird_key(tab, bird)
+  })
+
+  expect asked == [(:long_only, "dove"), (:by_name, "dove")]
+}
