@@ -84,7 +84,11 @@ pub fn CountedTree.partition_point(self, is_before: fn(Id) -> Bool) -> Int {
     spec end = if link is some(top) { @links.spans[top].end } else { passed }
 
     invariant if link is some(top) { @contains(top) and @links.spans[top].start == passed }
+
+    // The answer is between `passed` and `end`.
     invariant 0 <= passed <= end <= @ids().size
+
+    // The id just before those passed the test, and the one just after them failed it.
     invariant passed == 0 or is_before(@ids()[passed - 1])
     invariant end == @ids().size or not is_before(@ids()[end])
     decreases @links.size_of(link)
@@ -112,7 +116,11 @@ pub fn CountedTree.insert(edit self, position: Int, id: Id) {
     spec end = if link is some(top) { @links.spans[top].end } else { start }
 
     invariant start <= position <= end and @links.covers(link, parent, start, end)
+
+    // When the link runs out, the new leaf goes on this side of this parent.
     invariant @links.is_child_link(link, parent, is_left)
+
+    // That puts it right next to its parent in the order.
     invariant if parent is some(above) {
       if is_left { end == @rank(above) } else { start == @rank(above) + 1 }
     }

@@ -129,7 +129,6 @@ fn Links.rebalance(edit self, id: Id) {
   claim if (old @nodes)[id].parent is some(above) { @spans[above] == (old @spans)[above] }
   claim never panics
 
-  prove @is_linked(id)
   node = @nodes[id]
   if node.left is some(left) and @outweighs(left, node.right) {
     @lift(left, inner: @nodes[left].right, outer: @nodes[left].left)

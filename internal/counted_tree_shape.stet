@@ -238,7 +238,6 @@ proof fn rotation_keeps_shape(before: Links, after: Links, id: Id, parent: Id) {
 
   prove before.is_linked(id) and before.is_linked(parent)
   prove every other in 0..after.nodes.size { after.contains(other) == before.contains(other) }
-  prove every other in 0..after.nodes.size { after.rank(other) == before.rank(other) }
   prove after.is_linked(id)
   prove after.is_linked(parent)
   prove every other in 0..after.nodes.size {

@@ -26,8 +26,6 @@ pub fn Rows.new(
   var rows = Rows<SortKey> { direction, keys: [], order: CountedTree.new() }
   var visible = List<Id>()
   for position in 0..source.size() {
-    invariant rows.order.ids().size == 0 and rows.direction == direction
-    invariant every id in source.ids()[..position] { identical(rows.key_at(id), key_of(id)) }
     invariant every id: Id { visible.has(id) == (rows.key_at(id) is not none) }
     invariant every id in visible { source.contains(id) and source.rank(id) < position }
     invariant every j in 0..visible.size {
@@ -87,7 +85,23 @@ pub fn Rows.place(edit self, source: CountedTree, id: Id, take key: SortKey?) ->
   }
 
   after: Int? = if @keys[id] is none { none } else { @row_for(source, id) }
-  if after is some(row) { @order.insert(row, id) }
+  if after is some(row) {
+    @order.insert(row, id)
+
+    // The new row is in order with each of the others.
+    prove if (old self).is_view_of(source) {
+      every other: Id {
+        if other != id and @order.contains(other) {
+          if @order.rank(other) < row {
+            @precedes(source, other, id)
+          } else {
+            @precedes(source, id, other)
+          }
+        }
+      }
+    }
+  }
+
   change.between(before, after)
 }
 
