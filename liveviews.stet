@@ -113,6 +113,18 @@ pub fn LiveList.push(
   key_of: fn(Name, Item) -> SortKey?,
 ) -> ignorable Changes<Name> {
   claim identical(@contents(), (old self).contents() + [old item])
+  claim identical(@names(), (old self).names())
+  claim every index, name in @names() {
+    before = (old self).view_at(index)
+    @view_at(index).sorts(before.keys() + [key_of(name, old item)], before.direction())
+  }
+
+  claim identical(result.map(((name, _)) => name), @names())
+  claim every index, (_, change) in result {
+    (before, after) = ((old self).view_at(index), @view_at(index))
+    change.describes(none, after.positions().find((old self).contents().size))
+      and change.turns(before.contents(), old item, after.contents())
+  }
 
   @insert(@size(), item, key_of)
 }
