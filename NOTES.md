@@ -11,3 +11,8 @@
 4. An update is reported as a move only when the item's row really changes.
 5. An edit changes only the item that I named. No other item is lost, repeated, reordered or given another key.
 6. Edits and lookups stay quick however long the list is, and whatever order the edits come in.
+
+## Other rules
+- An update of a visible item is always reported, even if the new item and its key equal the old ones. Items needn't have `==`.
+- An edit calls `key_of` once for each view, in the order that the views were added, and before it changes anything.
+- A view that's rebuilt by `set_view` keeps its place in the list of changes.

@@ -1,2 +1,95 @@
 # liveviews
-A Stet package that holds a list, and keeps filtered and sorted views of it up to date.
+A Stet package that holds a list, and keeps any number of filtered and sorted views of it up to date. It translates between a view's rows and the list's positions, and each edit tells you what it did to each view, so a table on a screen can redraw just that row.
+
+Add it to your program with `stet add PATH_TO_THIS_FOLDER me/liveviews`.
+
+```stet
+import me/liveviews { LiveList }
+
+data Task { title: Text, priority: Int, is_done: Bool = false }
+type Tab = to_do | done
+
+// A task's sort key in one view, or none to hide it there.
+fn key_of(tab: Tab, task: Task) -> Int? {
+  match tab {
+    :to_do => if task.is_done { none } else { task.priority }
+    :done => if task.is_done { 0 } else { none }  // These all tie, so they keep the list's order.
+  }
+}
+
+fn main() {
+  var tasks = LiveList<Task, Tab, Int>.new()
+  for tab in Tab.all { tasks.set_view(tab, key_of) }
+  tasks.push(Task { title: "Weed", priority: 2 }, key_of)
+  tasks.push(Task { title: "Cook", priority: 1 }, key_of)
+  var screen = tasks.view(:to_do).items()  // Cook, Weed
+
+  // Someone ticks off the first row, which is the second task in the list.
+  position = tasks.view(:to_do).position_of(0) else return
+  task = Task { ..screen[0], is_done: true }
+  for (tab, change) in tasks.update(position, task, key_of) {
+    Console.print("{tab}: {change}")  // "to_do: removed(0)", and then "done: inserted(0)"
+    if tab == :to_do { change.replay(edit screen, task) }
+  }
+
+  Console.print(screen[0].title)  // Weed
+}
+```
+
+demo/main.stet is a longer example. To run it, use `stet build demo/main.stet -o tmp/demo && tmp/demo`.
+
+## The calls
+A `LiveList<Item, Name, SortKey>` holds your items, and you name its views with any type that has `==`. A *position* is an index into the list, and a *row* is an index into a view. Both start at 0.
+
+| On a LiveList | What it does |
+|-|-|
+| `insert(position, item, key_of)`, `push(item, key_of)` | Adds an item, and returns the changes. |
+| `update(position, item, key_of)` | Replaces an item, and returns the changes. |
+| `remove(position)` | Returns the item and the changes. |
+| `size()`, `get(position)`, `items()` | Reads the list. |
+| `set_view(name, key_of, direction)` | Adds a view, or filters and sorts an existing one afresh. The direction is `:ascending` unless you say `:descending`. |
+| `remove_view(name)`, `has_view(name)` | Returns whether there was such a view. |
+| `view(name)` | Borrows a view, to read it. |
+
+| On a View | What it does |
+|-|-|
+| `position_of(row)` | Returns the position of a row's item. |
+| `row_of(position)` | Returns an item's row, or none if it's hidden. |
+| `size()`, `get(row)`, `items()` | Reads the view. |
+
+The changes are a list with a `(name, change)` for each view, in the order that the views were added. `change.replay(edit copy, item)` makes one on your own List.
+
+| Change | What happened to the item |
+|-|-|
+| `:inserted(row)` | It appeared on this row. |
+| `:removed(row)` | It disappeared from this row. |
+| `:updated(row)` | It was replaced, and is on the same row. |
+| `:moved(row, new_row)` | It was replaced, and is on another row. `new_row` is where it is after the move. |
+| `:unchanged` | It wasn't in this view, and still isn't. |
+
+- The list remembers the keys that `key_of` gave, and never asks again by itself. When a filter or a sort order changes, call `set_view`. That reports no changes, so copy the view again.
+- All of a list's views have one type of key. To sort one by a number and another by a text, use a tuple, as the demo does.
+- Items whose keys tie are in the list's order, even in a descending view. A key that is or contains a NaN goes last.
+- A lookup that's out of range returns none. An edit or a replay that's out of range panics, as it does on a List, and so does `view` with an unknown name.
+
+## Speed
+For n items, a lookup takes O(log n) time. An edit takes that for each view, or O(log² n) where many keys tie. `set_view` and `items` take O(n log n).
+
+With a million items and two views, bench/main.stet measured 5 to 10 µs for an edit at a random position, 3 µs to translate a row there and back, and 0.6 s to sort a new view. It used about 210 MB. Each view needs 32 bytes and room for a key for every item, even a hidden one, and a removed item's room is kept for the next.
+
+## What's proved
+- After any edits, a view shows exactly the items that you gave a key there, each once, in the order of a stable sort. For Int keys, that's also proved to be what the standard library's filter and stable sort give.
+- A row leads to the item that it shows, and that item leads back to the same row. A hidden item has no row.
+- Each change that an edit reports gives the item's true rows before and after. Replaying it on a copy of the view gives the new view.
+- An update is reported as a move exactly when the item is visible before and after, and its row differs.
+- An edit changes only the item that it names. The others keep their values, their order and their keys.
+- In the counted tree under all this, inserting, removing and translating always end, and never panic when they're given arguments in range.
+
+The proofs are checked for the types and the `key_of` functions of demo/ and bench/, whose keys are `Int` and `(Int, Text)`. Apart from the last, they're about calls that return.
+
+## What's only tested
+- The tree stays balanced, which is what keeps calls quick. test/large.sh also edits and checks a list of a million items.
+- Float keys, including NaN.
+- The code above the tree doesn't panic on valid calls. Its indexes are checked at run time.
+
+tests/model.tests also compares the calls with a plain List that's filtered and sorted from scratch after each step.
