@@ -1,0 +1,95 @@
+// A caller's mistake has to stop the call. If it were ignored or clamped, some other item could be
+// changed.
+
+import liveviews { Change, LiveList }
+import runtime
+import sim
+import tasks
+
+type Birds = LiveList<Text, Text, Int>
+
+fn by_length(_name: Text, bird: Text) -> Int? { bird.size }
+
+fn birds_of(size: Int) -> Birds {
+  var birds = Birds.new()
+  birds.set_view("by length", by_length)
+  for bird in ["tern", "swift", "owl"][..size] { birds.push(bird, by_length) }
+  birds
+}
+
+// Makes a call in a task of its own. Returns the message of its panic, or the kind if there's none.
+fn panic_of(call: concurrent fn()) -> Text? {
+  sim.allow_panics(1)
+  tasks.isolated(() => call()) catch tasks.StopReport(_) {
+    stop = runtime.last_stop() else panic("the call was stopped")
+    return if stop.message.is_empty() { stop.kind } else { stop.message }
+  }
+
+  none
+}
+
+fn indexes_to_try() -> List<Int> { [Int.min_value(), -1, 0, 1, 2, 3, 4, Int.max_value()] }
+
+test "insert panics unless its position is in the list or at its end" {
+  (size, position) = (each(0, 3), each(indexes_to_try()))
+  outcome = panic_of(() => {
+    var birds = birds_of(size)
+    birds.insert(position, "wren", by_length)
+  })
+
+  expect outcome == if 0 <= position <= size { none } else { "Requires" }
+}
+
+test "update panics unless its position is in the list" {
+  (size, position) = (each(0, 3), each(indexes_to_try()))
+  outcome = panic_of(() => {
+    var birds = birds_of(size)
+    birds.update(position, "wren", by_length)
+  })
+
+  expect outcome == if 0 <= position < size { none } else { "Requires" }
+}
+
+test "remove panics unless its position is in the list" {
+  (size, position) = (each(0, 3), each(indexes_to_try()))
+  outcome = panic_of(() => {
+    var birds = birds_of(size)
+    birds.remove(position)
+  })
+
+  expect outcome == if 0 <= position < size { none } else { "Requires" }
+}
+
+fn replay_panics(change: Change, size: Int) -> Bool {
+  outcome = panic_of(() => {
+    var rows = List.filled(size, 0)
+    change.replay(edit rows, 1)
+  })
+
+  outcome is not none
+}
+
+test "a replay panics unless the copy has its row, or it inserts at the end" {
+  (size, row) = (each(0, 3), each(indexes_to_try()))
+  expect replay_panics(:inserted(row), size) == not 0 <= row <= size
+  expect replay_panics(:removed(row), size) == not 0 <= row < size
+  expect replay_panics(:updated(row), size) == not 0 <= row < size
+  expect not replay_panics(:unchanged, size)
+}
+
+test "replaying a move panics unless the copy has both of its rows" {
+  (row, new_row) = (each(indexes_to_try()), each(indexes_to_try()))
+  expect replay_panics(:moved(row, new_row), 3) == not (0 <= row < 3 and 0 <= new_row < 3)
+}
+
+test "view panics if its name was never given to a view, or that view was removed" {
+  name = each("by length", "unknown", "removed")
+  outcome = panic_of(() => {
+    var birds = birds_of(3)
+    birds.set_view("removed", by_length)
+    birds.remove_view("removed")
+    _ = birds.view(name)
+  })
+
+  expect outcome == if name == "by length" { none } else { "the list has no view with this name" }
+}
