@@ -102,6 +102,11 @@ pub fn LiveList.insert(
     items_follow_ids((old self).view_at(index), @view_at(index), id, old item, change)
   }
 
+  // Nothing has changed yet when key_of is asked.
+  claim before LiveList<Item, Name, SortKey>.ask_for_keys(list) {
+    identical(list, old self)
+  } except [key_of]
+
   keys = @ask_for_keys(item, key_of)
   @place(@source.insert(position, item), keys)
 }
@@ -125,6 +130,11 @@ pub fn LiveList.push(
     change.describes(none, after.positions().find((old self).contents().size))
       and change.turns(before.contents(), old item, after.contents())
   }
+
+  // Nothing has changed yet when key_of is asked.
+  claim before LiveList<Item, Name, SortKey>.ask_for_keys(list) {
+    identical(list, old self)
+  } except [key_of]
 
   @insert(@size(), item, key_of)
 }
@@ -156,6 +166,11 @@ pub fn LiveList.update(
     row_is_found(@view_at(index), id)
     items_follow_ids((old self).view_at(index), @view_at(index), id, old item, change)
   }
+
+  // Nothing has changed yet when key_of is asked.
+  claim before LiveList<Item, Name, SortKey>.ask_for_keys(list) {
+    identical(list, old self)
+  } except [key_of]
 
   keys = @ask_for_keys(item, key_of)
   id = @source.id_at(position)
@@ -250,8 +265,8 @@ pub fn LiveList.view(self, name: Name) -> View<Item, SortKey> {
 
 fn LiveList.find_view(self, name: Name) -> Int? { @views.find_where(view => view.name == name) }
 
-// An edit does this before it changes anything. A program may outlive a panic in key_of, as a web
-// page does, and its views mustn't be left half updated.
+// An edit does this before it changes anything, so that a panic in key_of can't find the views half
+// updated. The edits' claims about that only see the calls of key_of that are made here.
 fn LiveList.ask_for_keys(self, item: Item, key_of: fn(Name, Item) -> SortKey?) -> List<SortKey?> {
   @views.map(view => key_of(view.name, item))
 }

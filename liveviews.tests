@@ -10,6 +10,11 @@ fn bird_key(tab: Tab, bird: Text) -> (Int, Text)? {
   }
 }
 
+fn logged_key(edit asked: List<(Tab, Text)>, tab: Tab, bird: Text) -> (Int, Text)? {
+  asked.push((tab, bird))
+  bird_key(tab, bird)
+}
+
 fn birds_with(tabs: [Tab]) -> Birds {
   var birds = Birds.new()
   for bird in ["tern", "swift", "owl", "gull", "heron"] { birds.push(bird, bird_key) }
@@ -122,10 +127,21 @@ test "float keys are ordered as std's stable sort orders them" (picks: [u8; 12])
 
 test "key_of is asked once for each view, and only about the item that's edited" {
   var birds = birds_with([:long_only, :by_name]), asked = List<(Tab, Text)>()
-  birds.update(2, "dove", (tab, bird) => {
-    asked.push((tab, bird))
-    bird_key(tab, bird)
-  })
-
+  birds.update(2, "dove", (tab, bird) => logged_key(edit asked, tab, bird))
   expect asked == [(:long_only, "dove"), (:by_name, "dove")]
+
+  asked.clear()
+  birds.insert(1, "kite", (tab, bird) => logged_key(edit asked, tab, bird))
+  expect asked == [(:long_only, "kite"), (:by_name, "kite")]
+
+  asked.clear()
+  birds.push("avocet", (tab, bird) => logged_key(edit asked, tab, bird))
+  expect asked == [(:long_only, "avocet"), (:by_name, "avocet")]
+}
+
+test "set_view asks once about each item, and only for its own view" {
+  var birds = birds_with([:long_only, :by_name]), asked = List<(Tab, Text)>()
+  name = each(Tab.by_name, Tab.by_length)
+  birds.set_view(name, (tab, bird) => logged_key(edit asked, tab, bird))
+  expect asked == birds.items().map(bird => (name, bird))
 }
