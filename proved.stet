@@ -1,7 +1,7 @@
 // This file is only here for its proofs. They say what the package's claims add up to, in terms
 // that share nothing with its own definition of the order.
 
-import ./liveviews { LiveList, View }
+import ./liveviews { Direction, LiveList, View }
 
 // A view shows the positions that std's filter and stable sort give for the same keys.
 pub fn filter_then_sort(view: View<Int, Int>, keys: [Int?], is_descending: Bool) -> List<Int> {
@@ -44,4 +44,76 @@ pub proof fn row_leads_to_its_item(list: LiveList<Int, Int, Int>, name: Int, row
   claim view.position_of(row) is some(position)
     and list.get(position) == view.get(row)
     and view.row_of(position) == row
+}
+
+pub type Step<Item: Owned, Name: Owned> =
+  | insert(Int, Item)
+  | push(Item)
+  | update(Int, Item)
+  | remove(Int)
+  | set_view(Name, Direction)
+  | remove_view(Name)
+
+// A generic function is only proved for the types and closures that its callers give it. Nothing
+// calls these three, so their key_of stands for any function at all. Their names are Ints and
+// Texts, so there may be any number of views.
+pub fn with_int_keys(steps: [Step<Int, Int>], key_of: fn(Int, Int) -> Int?) {
+  _ = after_steps(steps, key_of)
+}
+
+pub fn with_float_keys(steps: [Step<Text, Int>], key_of: fn(Int, Text) -> F64?) {
+  _ = after_steps(steps, key_of)
+}
+
+pub fn with_tuple_keys(steps: [Step<Text, Text>], key_of: fn(Text, Text) -> (Int, Text)?) {
+  _ = after_steps(steps, key_of)
+}
+
+// After any steps, each view is the source as key_of filters it and sorts it.
+fn after_steps<Item: Copy + Owned, Name: Equal + Copy + Owned, SortKey: Ordered + Owned>(
+  steps: [Step<Item, Name>],
+  key_of: fn(Name, Item) -> SortKey?,
+) -> LiveList<Item, Name, SortKey> {
+  claim every name in result.names() {
+    view = result.view(name)
+    view.is_filtered_and_sorted()
+      and identical(view.source_contents(), result.contents())
+      and identical(view.keys(), result.contents().map(item => key_of(name, item)))
+  }
+
+  var list = LiveList<Item, Name, SortKey>.new()
+  for step in steps {
+    invariant has_keys_from(list, key_of)
+
+    take_step(edit list, step, key_of)
+  }
+
+  list
+}
+
+fn take_step<Item: Copy + Owned, Name: Equal + Copy + Owned, SortKey: Ordered + Owned>(
+  edit list: LiveList<Item, Name, SortKey>,
+  step: Step<Item, Name>,
+  key_of: fn(Name, Item) -> SortKey?,
+) {
+  claim if has_keys_from(old list, key_of) { has_keys_from(list, key_of) }
+
+  match step {
+    :insert(position, item) => list.insert(position, item, key_of)
+    :push(item) => list.push(item, key_of)
+    :update(position, item) => list.update(position, item, key_of)
+    :remove(position) => list.remove(position)
+    :set_view(name, direction) => list.set_view(name, key_of, direction)
+    :remove_view(name) => list.remove_view(name)
+  }
+}
+
+// Whether every view has, for each item that's in the source now, the key that key_of gives it.
+spec fn has_keys_from<Item: Owned, Name: Equal + Copy + Owned, SortKey: Ordered + Owned>(
+  list: LiveList<Item, Name, SortKey>,
+  key_of: fn(Name, Item) -> SortKey?,
+) -> Bool {
+  every index, name in list.names() {
+    identical(list.view_at(index).keys(), list.contents().map(item => key_of(name, item)))
+  }
 }
