@@ -2,42 +2,54 @@
 
 import liveviews { Change, Changes, Direction, LiveList }
 
-// There are few names and keys, so that steps often meet in one view, and keys often tie.
-type Name = Int where 0 <= it < 3
+type Name = Int
+
+// There are few keys, so that they often tie.
 type SortKey = Int where 0 <= it < 4
 type Keys = [SortKey?; 3]
 
 // The serial number tells apart items that have the same keys.
 data Item { serial: Int, keys: Keys }
 
-// A u8 picks a position.
+// A u8 picks a position or a name.
 type Step =
   | insert(u8, Keys)
   | push(Keys)
   | update(u8, Keys)
   | remove(u8)
-  | set_view(Name, Direction)
-  | remove_view(Name)
+  | set_view(u8, Direction)
+  | remove_view(u8)
 
 type Steps = List<Step> where it.size <= 100
 
 // Each copy is only ever changed by replaying what the list reported.
 type Trial {
-  list: LiveList<Item, Name, SortKey> = LiveList.new(),
+  list: LiveList<Item, Name, Int> = LiveList.new(),
+  name_count: Int = 3,  // With few names, steps often meet in one view.
   model: List<Item> = [],
   copies: Map<Name, List<Item>> = Map(),
-  directions: [Direction; 3] = [:ascending; 3],
+  directions: Map<Name, Direction> = Map(),
 }
 
-fn key_of(name: Name, item: Item) -> SortKey? { item.keys[name] }
+// The first three views keep the order of an item's keys, and the later ones shuffle and hide them.
+fn key_of(name: Name, item: Item) -> Int? {
+  key = try item.keys[name % 3]
+  shuffled = (key + 1) * (name / 3 + 1) % 11
+  if shuffled == 10 { none } else { shuffled }
+}
 
 fn Trial.filtered_and_sorted(self, name: Name) -> List<Item> {
   sign = if @directions[name] == :ascending { 1 } else { -1 }
-  visible = @model.filter(item => item.keys[name] is not none)
-  visible.sorted_by(item => sign * (item.keys[name] else 0))
+  visible = @model.filter(item => key_of(name, item) is not none)
+  visible.sorted_by(item => sign * (key_of(name, item) else 0))
 }
 
 fn Trial.run(edit self, step: Step, serial: Int) {
+  @take_step(step, serial)
+  @expect_agreement()
+}
+
+fn Trial.take_step(edit self, step: Step, serial: Int) {
   match step {
     :insert(pick, keys) => {
       item = Item { serial, keys }
@@ -62,18 +74,18 @@ fn Trial.run(edit self, step: Step, serial: Int) {
       expect item == @model.remove(position)
       @follow(changes, item)
     }
-    :set_view(name, direction) => {
+    :set_view(pick, direction) => {
+      name = Int(pick) % @name_count
       @list.set_view(name, key_of, direction)
       @directions[name] = direction
       @copies[name] = @list.view(name).items()
     }
-    :remove_view(name) => {
+    :remove_view(pick) => {
+      name = Int(pick) % @name_count
       expect @list.remove_view(name) == @copies.has(name)
       @copies.retain((other, _) => other != name)
     }
   }
-
-  @expect_agreement()
 }
 
 // Checks each change against where the model had the item and where it has it now, and replays it.
@@ -99,7 +111,7 @@ fn describes(change: Change, before: Int?, after: Int?) -> Bool {
 
 fn Trial.expect_agreement(self) {
   expect @list.size() == @model.size and @list.items() == @model
-  for name in 0..3 { expect @list.has_view(name) == @copies.has(name) }
+  for name in 0..@name_count { expect @list.has_view(name) == @copies.has(name) }
   for name, replayed in @copies {
     view = @list.view(name)
     expected = @filtered_and_sorted(name)
@@ -117,6 +129,18 @@ fn Trial.expect_agreement(self) {
 test "views, their copies and the reported changes agree with the model" (steps: Steps) {
   var trial = Trial {}
   trial.run(:set_view(0, :ascending), 0)
+  for serial, step in steps { trial.run(step, serial) }
+}
+
+type FewSteps = List<Step> where it.size <= 20
+
+// That's more views than a 64-bit mask or a small array would hold.
+test "they agree with seventy views" (steps: FewSteps) {
+  var trial = Trial { name_count: 70 }
+  for name in reverse 0..trial.name_count {
+    trial.take_step(:set_view(u8(name), Direction.all[name % 2]), 0)
+  }
+
   for serial, step in steps { trial.run(step, serial) }
 }
 
