@@ -257,7 +257,9 @@ pub fn LiveList.has_view(self, name: Name) -> Bool {
 pub fn LiveList.view(self, name: Name) -> View<Item, SortKey> {
   from self
   claim @index_of(name) is some(index) and identical(result, @view_at(index))
-  claim identical(result.source_contents(), @contents()) and result.is_filtered_and_sorted()
+  claim identical(result.source_contents(), @contents()) and result.is_filtered_and_sorted() by {
+    rows_are_filtered_and_sorted(result)
+  }
 
   index = @find_view(name) else panic("the list has no view with this name")
   View { source: @source, rows: @views[index].rows }

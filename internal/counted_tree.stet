@@ -1,13 +1,14 @@
 // A sequence of distinct ids, in which an id can be found from its position, and a position from
 // its id, in logarithmic time. It's a balanced binary tree whose nodes count their descendants.
 
-part counted_tree_links, counted_tree_shape
+part counted_tree_balance, counted_tree_links, counted_tree_shape
 
 // The tree's user chooses the ids. They should be small, since they index a list.
 pub type Id = Size
 
 pub type CountedTree { links: Links }
   claim @links.is_valid()
+  claim @links.is_balanced()
 
 pub fn CountedTree.new() -> CountedTree {
   claim result.ids().size == 0

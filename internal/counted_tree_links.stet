@@ -33,6 +33,9 @@ fn Links.attach(edit self, id: Id, parent: Id?, is_left: Bool, position: ProofOn
   proved require position == if parent is some(above) { @rank(above) + Int(not is_left) } else { 0 }
   claim @is_shaped() and @adds_up_except(parent) and (parent is not some(above) or @contains(above))
   claim @ids == (old @ids)[..position] + [id] + (old @ids)[position..]
+  claim if (old self).is_balanced() { @is_balanced_below(parent) } by {
+    subtrees_have_parent(self, id)
+  }
 
   proof if @root is some(top) and 0 < position < @ids.size { gap_has_one_link(self, top, position) }
   @nodes.grow_to(id + 1, Node {})
@@ -49,10 +52,29 @@ fn Links.attach(edit self, id: Id, parent: Id?, is_left: Bool, position: ProofOn
 
 // Removes a node that has at most one child.
 fn Links.splice_out(edit self, id: Id) {
-  proved require @is_valid() and @contains(id)
+  proved require @is_valid() and @is_balanced() and @contains(id)
   proved require @nodes[id].left is none or @nodes[id].right is none
+  claim @is_balanced()
   claim @is_valid() and @ids == (old @ids).without((old self).rank(id))
   claim @nodes.size == old @nodes.size
+  claim never panics
+
+  parent = @nodes[id].parent
+  @detach(id)
+  @repair_from(parent)
+}
+
+// Puts a node's only child, or nothing, in its place. Its ancestors are left for repair_from.
+fn Links.detach(edit self, id: Id) {
+  spec parent = (old @nodes)[id].parent
+  proved require @is_valid() and @contains(id)
+  proved require @nodes[id].left is none or @nodes[id].right is none
+  claim @is_shaped() and @adds_up_except(parent) and (parent is not some(above) or @contains(above))
+  claim @ids == (old @ids).without((old self).rank(id)) and @nodes.size == old @nodes.size
+  claim if (old self).is_balanced() { @is_balanced_below(parent) } by {
+    subtrees_have_parent(old self, id)
+  }
+
   claim never panics
 
   prove @is_linked(id)
@@ -62,7 +84,6 @@ fn Links.splice_out(edit self, id: Id) {
   spec position = @rank(id)
   @ids = proof_only(@ids.without(position))
   @spans = proof_only(@spans.map(span => span.narrowed(position)))
-  @repair_from(node.parent)
 }
 
 // Gives an id's position to one that isn't in the tree.
@@ -72,6 +93,7 @@ fn Links.substitute(edit self, id: Id, newcomer: Id) {
     and newcomer < @nodes.size
     and not @contains(newcomer)
   claim @is_valid() and @ids == (old @ids).with_item_at((old self).rank(id), newcomer)
+  claim if (old self).is_balanced() { @is_balanced() }
   claim never panics
 
   node = @nodes[id]
@@ -88,6 +110,8 @@ fn Links.substitute(edit self, id: Id, newcomer: Id) {
 fn Links.repair_from(edit self, lowest: Id?) {
   proved require @is_shaped() and @adds_up_except(lowest)
   proved require if lowest is some(id) { @contains(id) }
+  proved require @is_balanced_below(lowest)
+  claim @is_balanced()
   claim @is_valid() and @ids == old @ids and @nodes.size == old @nodes.size
   claim never panics
 
@@ -100,6 +124,7 @@ fn Links.repair_from(edit self, lowest: Id?) {
       and @ids == old @ids
       and @nodes.size == old @nodes.size
     invariant if link is some(stale) { @contains(stale) }
+    invariant @is_balanced_below(link)
     decreases if link is some(stale) {
       @ids.size + 1 - (@spans[stale].end - @spans[stale].start)
     } else {
@@ -110,6 +135,7 @@ fn Links.repair_from(edit self, lowest: Id?) {
     proof if @nodes[id].left is some(left) { count_is_true(self, left, id) }
     proof if @nodes[id].right is some(right) { count_is_true(self, right, id) }
     prove @count_at(@nodes[id].left) + 1 + @count_at(@nodes[id].right) <= @nodes.size
+    proof subtrees_have_parent(self, id)
     link = @nodes[id].parent
     @recount(id)
     @rebalance(id)
@@ -125,11 +151,16 @@ fn Links.recount(edit self, id: Id) {
 
 fn Links.rebalance(edit self, id: Id) {
   proved require @is_shaped() and @contains(id) and @adds_up_except(@nodes[id].parent)
+  proved require @is_balanced_below(id)
+  claim @has_evened_out(old self, id)
   claim @is_rearranged_from(old self) and @adds_up_except((old @nodes)[id].parent)
   claim if (old @nodes)[id].parent is some(above) { @spans[above] == (old @spans)[above] }
   claim never panics
 
   node = @nodes[id]
+  prove @is_linked(id)
+  proof if node.left is some(left) { count_is_true(self, left, node.parent) }
+  proof if node.right is some(right) { count_is_true(self, right, node.parent) }
   if node.left is some(left) and @outweighs(left, node.right) {
     @lift(left, inner: @nodes[left].right, outer: @nodes[left].left)
   } else if node.right is some(right) and @outweighs(right, node.left) {
@@ -146,12 +177,27 @@ fn Links.lift(edit self, heavy: Id, inner: Id?, outer: Id?) {
   spec top = (old @nodes)[heavy].parent else heavy
   proved require @is_shaped() and @contains(heavy) and @nodes[heavy].parent is not none
   proved require @adds_up_except(@nodes[top].parent)
-  proved require inner == @nodes[heavy].left or inner == @nodes[heavy].right
-  proved require outer == @nodes[heavy].left or outer == @nodes[heavy].right
+  proved require if @nodes[top].left == heavy {
+    inner == @nodes[heavy].right
+      and outer == @nodes[heavy].left
+      and @spans[top].left_weight() > 3 * @spans[top].right_weight()
+  } else {
+    inner == @nodes[heavy].left
+      and outer == @nodes[heavy].right
+      and @spans[top].right_weight() > 3 * @spans[top].left_weight()
+  }
+
+  proved require @is_balanced_below(top)
+  claim @has_evened_out(old self, top)
   claim @is_rearranged_from(old self) and @adds_up_except((old @nodes)[top].parent)
   claim if (old @nodes)[top].parent is some(above) { @spans[above] == (old @spans)[above] }
   claim never panics
 
+  prove @is_linked(heavy) and @is_linked(top)
+  proof if inner is some(child) { count_is_true(self, child, @nodes[top].parent) }
+  proof if outer is some(child) { count_is_true(self, child, @nodes[top].parent) }
+  prove @spans[heavy].is_balanced() and @spans[top].is_nearly_balanced()
+  prove if inner is some(child) { @is_linked(child) and @spans[child].is_balanced() }
   if inner is some(middle) and @weight_of(middle) >= double_rotation_ratio * @weight_of(outer) {
     @rotate_up(middle)
     @rotate_up(middle)

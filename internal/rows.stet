@@ -86,6 +86,7 @@ pub fn Rows.place(edit self, source: CountedTree, id: Id, take key: SortKey?) ->
 
   after: Int? = if @keys[id] is none { none } else { @row_for(source, id) }
   if after is some(row) {
+    spec others = @order
     @order.insert(row, id)
 
     // The new row is in order with each of the others.
@@ -97,6 +98,14 @@ pub fn Rows.place(edit self, source: CountedTree, id: Id, take key: SortKey?) ->
           } else {
             @precedes(source, id, other)
           }
+        }
+      }
+    } by {
+      prove every other: Id {
+        if other != id and @order.contains(other) {
+          others.contains(other)
+            and others.ids().get(others.rank(other)) == other
+            and (@order.rank(other) < row) == (others.rank(other) < row)
         }
       }
     }

@@ -15,6 +15,29 @@ proof fn rows_show_their_ids<Item: Owned, SortKey: Ordered + Owned>(view: View<I
   }
 }
 
+// The steps keep this proof from needing a search of minutes for each type of key.
+proof fn rows_are_filtered_and_sorted<Item: Owned, SortKey: Ordered + Owned>(
+  view: View<Item, SortKey>,
+) {
+  claim view.is_filtered_and_sorted()
+
+  (keys, positions, ids) = (view.keys(), view.positions(), view.rows.order.ids())
+  prove every row, id in ids {
+    view.rows.order.contains(id)
+      and view.rows.order.rank(id) == row
+      and view.source.order.contains(id)
+      and positions[row] == view.source.order.rank(id)
+      and 0 <= positions[row] < keys.size
+      and identical(keys[positions[row]], view.rows.key_at(id))
+  }
+
+  prove every position, key in keys { positions.has(position) == (key is not none) } by {
+    id = view.source.order.ids()[position]
+    prove view.source.order.contains(id) and view.source.order.rank(id) == position
+    row_is_found(view, id)
+  }
+}
+
 // A change that's right for a view's ids is right for its items too.
 proof fn items_follow_ids<Item: Owned, SortKey: Ordered + Owned>(
   before: View<Item, SortKey>,
