@@ -11,6 +11,8 @@ pub module
 
 part internal/view_lemmas
 
+import cost
+import ./internal/counted_tree { max_height }
 import ./internal/change { with_inserted }
 import ./internal/key_order { is_stably_before }
 import ./internal/rows { Rows }
@@ -53,6 +55,7 @@ pub fn LiveList.new() -> LiveList<Item, Name, SortKey> {
 
 pub fn LiveList.size(self) -> Int {
   claim result == @contents().size
+  claim cost.steps() == 0
 
   @source.size()
 }
@@ -61,6 +64,7 @@ pub fn LiveList.size(self) -> Int {
 // of a change.
 pub fn LiveList.get(self, position: Int) -> read Item? {
   claim identical(result, @contents().get(position))
+  claim cost.steps() <= max_height(@size())
 
   if not 0 <= position < @size() { return none }
   @source.item(@source.id_at(position))
@@ -307,6 +311,7 @@ fn LiveList.place(edit self, id: Size, take keys: List<SortKey?>) -> Changes<Nam
 // The number of rows.
 pub fn View.size(self) -> Int {
   claim result == @positions().size
+  claim cost.steps() == 0
 
   @rows.size()
 }
@@ -314,6 +319,7 @@ pub fn View.size(self) -> Int {
 // Returns the item on a row, or none if the row is out of range.
 pub fn View.get(self, row: Int) -> read Item? {
   claim identical(result, @contents().get(row))
+  claim cost.steps() <= max_height(@size())
 
   if not 0 <= row < @size() { return none }
   @source.item(@rows.id_at(row))
@@ -329,6 +335,7 @@ pub fn View.items<Item: Owned + Copy, SortKey: Ordered + Owned>(self) -> List<It
 // Returns the source position of the item on a row, or none if the row is out of range.
 pub fn View.position_of(self, row: Int) -> Int? {
   claim result == @positions().get(row)
+  claim cost.steps() <= max_height(@size()) + max_height(@source_contents().size)
 
   if not 0 <= row < @size() { return none }
   @source.position_of(@rows.id_at(row))
@@ -337,6 +344,7 @@ pub fn View.position_of(self, row: Int) -> Int? {
 // Returns the row of the item at a source position, or none if it's hidden or out of range.
 pub fn View.row_of(self, position: Int) -> Int? {
   claim result == @positions().find(position)
+  claim cost.steps() <= max_height(@size()) + max_height(@source_contents().size)
 
   if not 0 <= position < @source.size() { return none }
   @rows.row_of(@source.id_at(position))

@@ -1,6 +1,7 @@
 // This file is only here for its proofs. They say what the package's claims add up to, in terms
 // that share nothing with its own definition of the order.
 
+import ./internal/counted_tree { max_height }
 import ./liveviews { Direction, LiveList, View }
 
 // A view shows the positions that std's filter and stable sort give for the same keys.
@@ -44,6 +45,13 @@ pub proof fn row_leads_to_its_item(list: LiveList<Int, Int, Int>, name: Int, row
   claim view.position_of(row) is some(position)
     and list.get(position) == view.get(row)
     and view.row_of(position) == row
+}
+
+// The lookups' limits on their steps are written in terms of max_height, so that has to be small.
+pub proof fn a_million_items_take_few_steps() {
+  claim max_height(1_000_000) <= 45
+
+  unfold max_height(1_000_000) 46
 }
 
 pub type Step<Item: Owned, Name: Owned> =

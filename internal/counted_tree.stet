@@ -3,6 +3,8 @@
 
 part counted_tree_balance, counted_tree_links, counted_tree_shape
 
+import cost
+
 // The tree's user chooses the ids. They should be small, since they index a list.
 pub type Id = Size
 
@@ -31,15 +33,18 @@ pub fn CountedTree.id_at(self, position: Int) -> Id {
   claim result == @ids()[position]
   claim never panics
   claim terminates
+  claim cost.steps() <= max_height(@ids().size)
 
   var link = @links.root, start = 0
   loop {
     invariant link is some(top)
       and @contains(top)
       and @links.spans[top].start == start <= position < @links.spans[top].end
+    invariant cost.steps() + max_height(@links.size_of(link)) <= max_height(@ids().size)
     decreases @links.size_of(link)
 
     id = link else panic("the counts cover every position")
+    proof children_are_lower(@links, id)
     node = @links.nodes[id]
     here = start + @links.size_of(node.left)
     if position == here { return id }
@@ -57,12 +62,15 @@ pub fn CountedTree.position_of(self, id: Id) -> Int {
   claim result == @rank(id)
   claim never panics
   claim terminates
+  claim cost.steps() <= max_height(@ids().size)
 
   var child = id, position = @links.size_of(@links.nodes[id].left)
   while @links.nodes[child].parent is some(parent) {
     invariant @contains(child) and position == @rank(id) - @links.spans[child].start
+    invariant cost.steps() <= max_height(@links.size_of(child))
     decreases @ids().size - (@links.spans[child].end - @links.spans[child].start)
 
+    proof children_are_lower(@links, parent)
     if @links.nodes[parent].right == child {
       position += @links.nodes[parent].size - @links.nodes[child].size
     }
@@ -165,6 +173,15 @@ pub fn CountedTree.remove(edit self, id: Id) {
 pub spec fn CountedTree.ids(self) -> List<Id> { @links.ids }
 
 pub spec fn CountedTree.contains(self, id: Int) -> Bool { @links.contains(id) }
+
+// A limit on the height of a balanced tree of this many ids. It's the logarithm of the tree's
+// weight to the base 4/3, or less, since a child has at most three quarters of its parent's weight.
+pub spec fn max_height(size: Int) -> Int {
+  decreases max(size, 0)
+  claim result >= 0
+
+  if size <= 0 { 0 } else { 1 + max_height((size + 1) * 3 / 4 - 1) }
+}
 
 // An id's index in `ids`, if the tree contains it.
 pub spec fn CountedTree.rank(self, id: Int) -> Int { @links.rank(id) }

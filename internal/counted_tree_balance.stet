@@ -63,3 +63,26 @@ proof fn subtrees_have_parent(tree: Links, id: Id) {
     subtree_has_parent(tree, Id(top), id)
   }
 }
+
+proof fn max_height_rises(smaller: Int, larger: Int) {
+  require smaller <= larger
+  decreases max(larger, 0)
+  claim max_height(smaller) <= max_height(larger)
+
+  if smaller > 0 {
+    max_height_rises((smaller + 1) * 3 / 4 - 1, (larger + 1) * 3 / 4 - 1)
+  }
+}
+
+proof fn children_are_lower(tree: Links, id: Id) {
+  spec node = tree.nodes[id]
+
+  require tree.is_valid(), tree.is_balanced(), tree.contains(id)
+
+  claim max_height(tree.count_at(node.left)) < max_height(node.size)
+  claim max_height(tree.count_at(node.right)) < max_height(node.size)
+
+  prove tree.is_linked(id) and tree.spans[id].is_balanced()
+  max_height_rises(tree.count_at(node.left), (node.size + 1) * 3 / 4 - 1)
+  max_height_rises(tree.count_at(node.right), (node.size + 1) * 3 / 4 - 1)
+}
