@@ -1,0 +1,84 @@
+// The calls whose work test/growth.sh counts, on a short list and on a long one.
+
+import liveviews { LiveList }
+
+const repeats = 500
+
+// Keys hardly ever tie in the first two views, and always do in the third.
+type Tab = rising | falling | tied
+
+type Numbers = LiveList<Int, Tab, Int>
+
+pub type Call =
+  | size
+  | get
+  | view_size
+  | view_get
+  | position_of
+  | row_of
+  | push
+  | insert_at_front
+  | insert_in_middle
+  | update_in_place
+  | update_and_move
+  | update_and_hide
+  | remove_from_front
+  | remove_from_middle
+  | remove_from_back
+
+fn key_of(tab: Tab, number: Int) -> Int? {
+  if number < 0 { return none }
+  match tab {
+    :rising => number
+    :falling => -number
+    :tied => 0
+  }
+}
+
+// The numbers come in order, which is the worst case for a tree that isn't kept balanced.
+pub fn numbers_below(size: Int) -> Numbers {
+  var numbers = Numbers.new()
+  for tab in Tab.all { numbers.set_view(tab, key_of) }
+  for number in 0..size { numbers.push(number, key_of) }
+  numbers
+}
+
+pub fn repeat(edit numbers: Numbers, call: Call) {
+  for n in 0..repeats {
+    size = numbers.size()
+    index = n * size / repeats
+    tab = Tab.all[n % Tab.all.size]
+    match call {
+      :size => _ = numbers.size()
+      :get => _ = numbers.get(index)
+      :view_size => _ = numbers.view(tab).size()
+      :view_get => _ = numbers.view(tab).get(index)
+      :position_of => _ = numbers.view(tab).position_of(index)
+      :row_of => _ = numbers.view(tab).row_of(index)
+      :push => numbers.push(size, key_of)
+      :insert_at_front => numbers.insert(0, 0, key_of)
+      :insert_in_middle => numbers.insert(size / 2, size / 2, key_of)
+      :update_in_place => numbers.update(index, index, key_of)
+      :update_and_move => numbers.update(index, size - index, key_of)
+      :update_and_hide => numbers.update(index, -1, key_of)
+      :remove_from_front => numbers.remove(0)
+      :remove_from_middle => numbers.remove(size / 2)
+      :remove_from_back => numbers.remove(size - 1)
+    }
+  }
+}
+
+// These have to visit every item.
+pub type WholeListCall = items | view_items | add_view | rebuild_view
+
+pub fn call_once(edit numbers: Numbers, call: WholeListCall) {
+  match call {
+    :items => _ = numbers.items()
+    :view_items => _ = numbers.view(:falling).items()
+    :add_view => {
+      numbers.remove_view(:tied)
+      numbers.set_view(:tied, key_of)
+    }
+    :rebuild_view => numbers.set_view(:rising, key_of, :descending)
+  }
+}

@@ -1,0 +1,42 @@
+#!/usr/bin/env python3
+# Checks that no call's work grows faster than README.md says. It goes by the work that `stet eval`
+# counts, and not by the clock, so a slow or busy machine gets the same answer.
+import json
+import subprocess
+import sys
+
+# Each is just past a power of two, so that no list has to grow during the calls that are counted.
+SHORT, LONG = 1_100, 70_400
+
+# The long list is 64 times the short one. That makes log n 1.6 times as large, and its square 2.5.
+MAX_GROWTH = 3
+
+
+def count_work(size):
+    """Returns the work of each call, which is for each item if the call has to visit them all."""
+    lines = (
+        f"var numbers = numbers_below({size})\n"
+        "  repeat(edit numbers, each(Call.all))\n"
+        "  call_once(edit numbers, each(WholeListCall.all))\n"
+    )
+    command = ["stet", "eval", "bench/growth.stet", "--cost", "--json", "--for", "2m"]
+    output = subprocess.run(command, input=lines, stdout=subprocess.PIPE, text=True, check=True)
+    (setup,), calls, whole_list_calls = (line["cases"] for line in json.loads(output.stdout)["lines"])
+
+    work = {"building the list": setup["work"] / size}
+    for cases, divisor in (calls, 1), (whole_list_calls, size):
+        assert cases, output.stdout
+        for case in cases:
+            assert case["ending"] == "finished", case
+            # A line's count includes the line that it continues from.
+            assert case["work"] > setup["work"], case
+            work[case["choices"][0]] = (case["work"] - setup["work"]) / divisor
+    return work
+
+
+short, long = count_work(SHORT), count_work(LONG)
+assert short.keys() == long.keys(), "some calls weren't counted"
+growths = {call: long[call] / short[call] for call in short}
+for call, growth in growths.items():
+    print(f"{call:20}{growth:6.1f} times the work", "(too much)" if growth > MAX_GROWTH else "")
+sys.exit(max(growths.values()) > MAX_GROWTH)
