@@ -28,17 +28,16 @@ pub type Call =
 
 fn key_of(tab: Tab, number: Int) -> Int? {
   if number < 0 { return none }
-  match tab {
-    :rising => number
-    :falling => -number
-    :tied => 0
-  }
+  if tab == :tied { 0 } else { number }
 }
 
 // The numbers come in order, which is the worst case for a tree that isn't kept balanced.
 pub fn numbers_below(size: Int) -> Numbers {
   var numbers = Numbers.new()
-  for tab in Tab.all { numbers.set_view(tab, key_of) }
+  for tab in Tab.all {
+    numbers.set_view(tab, key_of, if tab == :falling { :descending } else { :ascending })
+  }
+
   for number in 0..size { numbers.push(number, key_of) }
   numbers
 }
