@@ -56,6 +56,7 @@ pub fn LiveList.new() -> LiveList<Item, Name, SortKey> {
 pub fn LiveList.size(self) -> Int {
   claim result == @contents().size
   claim cost.steps() == 0
+  claim never panics
 
   @source.size()
 }
@@ -65,6 +66,7 @@ pub fn LiveList.size(self) -> Int {
 pub fn LiveList.get(self, position: Int) -> read Item? {
   claim identical(result, @contents().get(position))
   claim cost.steps() <= max_height(@size())
+  claim never panics
 
   if not 0 <= position < @size() { return none }
   @source.item(@source.id_at(position))
@@ -75,6 +77,7 @@ pub fn LiveList.items<Item: Owned + Copy, Name: Equal + Copy + Owned, SortKey: O
   self,
 ) -> List<Item> {
   claim identical(result, @contents())
+  claim never panics
 
   List.filled_by(@size(), position => @source.item(@source.id_at(position)))
 }
@@ -312,6 +315,7 @@ fn LiveList.place(edit self, id: Size, take keys: List<SortKey?>) -> Changes<Nam
 pub fn View.size(self) -> Int {
   claim result == @positions().size
   claim cost.steps() == 0
+  claim never panics
 
   @rows.size()
 }
@@ -320,6 +324,7 @@ pub fn View.size(self) -> Int {
 pub fn View.get(self, row: Int) -> read Item? {
   claim identical(result, @contents().get(row))
   claim cost.steps() <= max_height(@size())
+  claim never panics
 
   if not 0 <= row < @size() { return none }
   @source.item(@rows.id_at(row))
@@ -328,6 +333,7 @@ pub fn View.get(self, row: Int) -> read Item? {
 // Returns copies of the visible items, in the view's order.
 pub fn View.items<Item: Owned + Copy, SortKey: Ordered + Owned>(self) -> List<Item> {
   claim identical(result, @contents())
+  claim never panics
 
   List.filled_by(@size(), row => @source.item(@rows.id_at(row)))
 }
@@ -336,6 +342,7 @@ pub fn View.items<Item: Owned + Copy, SortKey: Ordered + Owned>(self) -> List<It
 pub fn View.position_of(self, row: Int) -> Int? {
   claim result == @positions().get(row)
   claim cost.steps() <= max_height(@size()) + max_height(@source_contents().size)
+  claim never panics
 
   if not 0 <= row < @size() { return none }
   @source.position_of(@rows.id_at(row))
@@ -345,6 +352,7 @@ pub fn View.position_of(self, row: Int) -> Int? {
 pub fn View.row_of(self, position: Int) -> Int? {
   claim result == @positions().find(position)
   claim cost.steps() <= max_height(@size()) + max_height(@source_contents().size)
+  claim never panics
 
   if not 0 <= position < @source.size() { return none }
   @rows.row_of(@source.id_at(position))
