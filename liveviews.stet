@@ -227,7 +227,8 @@ pub fn LiveList.set_view(
   )
   claim every index in 0..@names().size {
     if index == @index_of(name) {
-      @view_at(index).sorts(@contents().map(item => key_of(name, item)), direction)
+      identical(@view_at(index).keys(), @contents().map(item => key_of(name, item)))
+        and @view_at(index).direction() == direction
     } else {
       identical(@view_at(index), (old self).view_at(index))
     }

@@ -77,6 +77,12 @@ pub fn with_tuple_keys(steps: [Step<Text, Text>], key_of: fn(Text, Text) -> (Int
   _ = after_steps(steps, key_of)
 }
 
+// An importer proves the claims again for its own key_of. They have to allow one that does sums,
+// whose results a proof doesn't take to fit in an Int.
+pub fn with_computed_keys(edit list: LiveList<Int, Int, Int>, step: Step<Int, Int>) {
+  take_step(edit list, step, (_, item) => if item < 0 { none } else { -item })
+}
+
 // After any steps, each view is the source as key_of filters it and sorts it.
 fn after_steps<Item: Copy + Owned, Name: Equal + Copy + Owned, SortKey: Ordered + Owned>(
   steps: [Step<Item, Name>],
