@@ -145,3 +145,16 @@ test "set_view asks once about each item, and only for its own view" {
   birds.set_view(name, (tab, bird) => logged_key(edit asked, tab, bird))
   expect asked == birds.items().map(bird => (name, bird))
 }
+
+unique type Ticket { number: Int }
+
+test "items needn't be copied or compared, and an update with the same key is still reported" {
+  var tickets = LiveList<Ticket, Text, Int>.new()
+  tickets.push(Ticket { number: 2 }, (_, ticket) => ticket.number)
+  tickets.set_view("queue", (_, ticket) => ticket.number)
+  tickets.push(Ticket { number: 1 }, (_, ticket) => ticket.number)
+  changes = tickets.update(0, Ticket { number: 2 }, (_, ticket) => ticket.number)
+  expect changes == [("queue", :updated(1))]
+  expect tickets.view("queue").get(0)?.number == 1
+  expect tickets.remove(0).0.number == 2
+}
