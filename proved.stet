@@ -48,11 +48,7 @@ pub proof fn row_leads_to_its_item(list: LiveList<Int, Int, Int>, name: Int, row
 }
 
 // The lookups' limits on their steps are written in terms of max_height, so that has to be small.
-pub proof fn a_million_items_take_few_steps() {
-  claim max_height(1_000_000) <= 45
-
-  unfold max_height(1_000_000) 46
-}
+pub proof fn a_million_items_take_few_steps() { claim max_height(1_000_000) <= 45 }
 
 pub type Step<Item: Owned, Name: Owned> =
   | insert(Int, Item)

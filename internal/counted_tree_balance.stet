@@ -47,8 +47,6 @@ proof fn subtree_has_parent(tree: Links, top: Id, id: Id) {
   decreases tree.spans[top].end - tree.spans[top].start
   claim tree.nodes[id].parent is some(parent) and tree.spans[top].has(tree.rank(parent))
 
-  prove tree.is_linked(top) and tree.is_linked(id)
-
   link = if tree.rank(id) < tree.rank(top) { tree.nodes[top].left } else { tree.nodes[top].right }
   if link is some(child) and child != id { subtree_has_parent(tree, child, id) }
 }
@@ -82,7 +80,6 @@ proof fn children_are_lower(tree: Links, id: Id) {
   claim max_height(tree.count_at(node.left)) < max_height(node.size)
   claim max_height(tree.count_at(node.right)) < max_height(node.size)
 
-  prove tree.is_linked(id) and tree.spans[id].is_balanced()
   max_height_rises(tree.count_at(node.left), (node.size + 1) * 3 / 4 - 1)
   max_height_rises(tree.count_at(node.right), (node.size + 1) * 3 / 4 - 1)
 }

@@ -34,7 +34,6 @@ proof fn rows_are_filtered_and_sorted<Item: Owned, SortKey: Ordered + Owned>(
   prove every position, key in keys { positions.has(position) == (key is not none) } by {
     id = view.source.order.ids()[position]
     prove view.source.order.contains(id) and view.source.order.rank(id) == position
-    row_is_found(view, id)
   }
 }
 
