@@ -73,7 +73,7 @@ The changes are a list with a `(name, change)` for each view, in the order that 
 - A lookup that's out of range returns none. An edit or a replay that's out of range panics, as it does on a List, and so does `view` with an unknown name.
 
 ## Speed
-For n items, a lookup takes O(log n) time. An edit takes that for each view, or O(log² n) where many keys tie. `set_view` and `items` take O(n log n).
+For n items, a lookup takes O(log n) time. An edit takes that for each view, or O(log² n) where many keys tie. `set_view` and `items` take O(n log n). As with a List's `push`, an edit sometimes has to move the list to more room, so its time is an average.
 
 With a million items and two views, bench/main.stet measured 5 to 10 µs for an edit at a random position, 3 µs to translate a row there and back, and 0.6 s to sort a new view. It used about 210 MB. Each view needs 32 bytes and room for a key for every item, even a hidden one, and a removed item's room is kept for the next.
 
@@ -83,13 +83,21 @@ With a million items and two views, bench/main.stet measured 5 to 10 µs for an 
 - Each change that an edit reports gives the item's true rows before and after. Replaying it on a copy of the view gives the new view.
 - An update is reported as a move exactly when the item is visible before and after, and its row differs.
 - An edit changes only the item that it names. The others keep their values, their order and their keys.
-- In the counted tree under all this, inserting, removing and translating always end, and never panic when they're given arguments in range.
+- An edit asks for its keys before it changes anything. This is proved of the helper that calls `key_of`. That nothing else calls it is only tested.
+- The counted trees under all this stay balanced, whatever order the edits come in. Inserting into one and removing from one always end, and never panic when they're given arguments in range.
+- `size`, `get`, `position_of` and `row_of` never panic, whatever the index, and nor does `items`.
+- `get`, `position_of` and `row_of` take O(log n) steps, and `size` takes none. A step is one pass of a loop. With a million items, `get` takes at most 45, and a translation at most 90.
 
-The proofs are checked for the types and the `key_of` functions of demo/ and bench/, whose keys are `Int` and `(Int, Text)`. Apart from the last, they're about calls that return.
+Where the proofs stop:
+- **Types.** The edits and `set_view` are proved for `Int`, `F64` (with NaN) and `(Int, Text)` keys, with any number of views. The lookups and `replay` are proved for `Int` items and keys. Other types run the same code, and your program proves it for them if one of its own claims relies on it.
+- **`key_of`.** It may be any function that doesn't edit anything or use a port.
+- **Panics.** Except where they say "never panic", the proofs are about calls that return.
 
 ## What's only tested
-- The tree stays balanced, which is what keeps calls quick. test/large.sh also edits and checks a list of a million items.
-- Float keys, including NaN.
-- The code above the tree doesn't panic on valid calls. Its indexes are checked at run time.
+- How long the edits, `view`, `set_view` and `items` take. test/growth.py counts each call's work on a list, and on one that's 64 times as long, and fails if it more than triples (for each item, where a call visits them all). test/large.sh edits and checks a list of a million items.
+- The edits, `replay` and the calls that add, find and remove views don't panic when they're valid. Their indexes are checked at run time.
+- An edit or a replay that's out of range panics, and so does `view` with an unknown name. That's checked at run time, on every call, and tests/panics.tests tries each.
+- `key_of` is called once for each view, in order.
+- Tuple keys that contain a NaN, and items that can't be copied or compared.
 
-tests/model.tests also compares the calls with a plain List that's filtered and sorted from scratch after each step.
+tests/model.tests also compares the calls with a plain List that's filtered and sorted from scratch after each step, with up to seventy views.
