@@ -86,7 +86,7 @@ With a million items and two views, bench/main.stet measured 5 to 10 µs for an 
 - An edit asks for its keys before it changes anything. This is proved of the helper that calls `key_of`. That nothing else calls it is only tested.
 - The counted trees under all this stay balanced, whatever order the edits come in. Inserting into one and removing from one always end, and never panic when they're given arguments in range.
 - `size`, `get`, `position_of` and `row_of` never panic, whatever the index, and nor does `items`.
-- `get`, `position_of` and `row_of` take O(log n) steps, and `size` takes none. A step is one pass of a loop. With a million items, `get` takes at most 45, and a translation at most 90.
+- Finding a position in a tree, or an item's position, takes O(log n) steps, which is at most 45 for a million items. `get` does one such search at most, and a translation does two. That they do no other slow work is only tested.
 
 Where the proofs stop:
 - **Types.** The edits and `set_view` are proved for `Int`, `F64` (with NaN) and `(Int, Text)` keys, with any number of views. The lookups and `replay` are proved for `Int` items and keys. Other types run the same code, and your program proves it for them if one of its own claims relies on it.
@@ -94,7 +94,7 @@ Where the proofs stop:
 - **Panics.** Except where they say "never panic", the proofs are about calls that return.
 
 ## What's only tested
-- How long the edits, `view`, `set_view` and `items` take. test/growth.py counts each call's work on a list, and on one that's 64 times as long, and fails if it more than triples (for each item, where a call visits them all). test/large.sh edits and checks a list of a million items.
+- How long each call takes as a whole. test/growth.py counts each call's work on a list, and on one that's 64 times as long, and fails if it more than triples (for each item, where a call visits them all). test/large.sh edits and checks a list of a million items.
 - The edits, `replay` and the calls that add, find and remove views don't panic when they're valid. Their indexes are checked at run time.
 - An edit or a replay that's out of range panics, and so does `view` with an unknown name. That's checked at run time, on every call, and tests/panics.tests tries each.
 - `key_of` is called once for each view, in order.

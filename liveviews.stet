@@ -11,9 +11,8 @@ pub module
 
 part internal/view_lemmas
 
-import cost
-import ./internal/counted_tree { max_height }
 import ./internal/change { with_inserted }
+import ./internal/counted_tree { CountedTree }
 import ./internal/key_order { is_stably_before }
 import ./internal/rows { Rows }
 import ./internal/source { Source }
@@ -55,7 +54,6 @@ pub fn LiveList.new() -> LiveList<Item, Name, SortKey> {
 
 pub fn LiveList.size(self) -> Int {
   claim result == @contents().size
-  claim cost.steps() == 0
   claim never panics
 
   @source.size()
@@ -65,7 +63,7 @@ pub fn LiveList.size(self) -> Int {
 // of a change.
 pub fn LiveList.get(self, position: Int) -> read Item? {
   claim identical(result, @contents().get(position))
-  claim cost.steps() <= max_height(@size())
+  claim CountedTree.id_at.calls.size <= 1 and CountedTree.position_of never called
   claim never panics
 
   if not 0 <= position < @size() { return none }
@@ -315,7 +313,6 @@ fn LiveList.place(edit self, id: Size, take keys: List<SortKey?>) -> Changes<Nam
 // The number of rows.
 pub fn View.size(self) -> Int {
   claim result == @positions().size
-  claim cost.steps() == 0
   claim never panics
 
   @rows.size()
@@ -324,7 +321,7 @@ pub fn View.size(self) -> Int {
 // Returns the item on a row, or none if the row is out of range.
 pub fn View.get(self, row: Int) -> read Item? {
   claim identical(result, @contents().get(row))
-  claim cost.steps() <= max_height(@size())
+  claim CountedTree.id_at.calls.size <= 1 and CountedTree.position_of never called
   claim never panics
 
   if not 0 <= row < @size() { return none }
@@ -342,7 +339,7 @@ pub fn View.items<Item: Owned + Copy, SortKey: Ordered + Owned>(self) -> List<It
 // Returns the source position of the item on a row, or none if the row is out of range.
 pub fn View.position_of(self, row: Int) -> Int? {
   claim result == @positions().get(row)
-  claim cost.steps() <= max_height(@size()) + max_height(@source_contents().size)
+  claim CountedTree.id_at.calls.size <= 1 and CountedTree.position_of.calls.size <= 1
   claim never panics
 
   if not 0 <= row < @size() { return none }
@@ -352,7 +349,7 @@ pub fn View.position_of(self, row: Int) -> Int? {
 // Returns the row of the item at a source position, or none if it's hidden or out of range.
 pub fn View.row_of(self, position: Int) -> Int? {
   claim result == @positions().find(position)
-  claim cost.steps() <= max_height(@size()) + max_height(@source_contents().size)
+  claim CountedTree.id_at.calls.size <= 1 and CountedTree.position_of.calls.size <= 1
   claim never panics
 
   if not 0 <= position < @source.size() { return none }

@@ -47,7 +47,7 @@ pub proof fn row_leads_to_its_item(list: LiveList<Int, Int, Int>, name: Int, row
     and view.row_of(position) == row
 }
 
-// The lookups' limits on their steps are written in terms of max_height, so that has to be small.
+// A walk up or down a tree is limited by max_height, so that has to be small.
 pub proof fn a_million_items_take_few_steps() { claim max_height(1_000_000) <= 45 }
 
 pub type Step<Item: Owned, Name: Owned> =

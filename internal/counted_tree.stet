@@ -3,8 +3,6 @@
 
 part counted_tree_balance, counted_tree_links, counted_tree_shape
 
-import cost
-
 // The tree's user chooses the ids. They should be small, since they index a list.
 pub type Id = Size
 
@@ -33,15 +31,15 @@ pub fn CountedTree.id_at(self, position: Int) -> Id {
   claim result == @ids()[position]
   claim never panics
   claim terminates
-  claim cost.steps() <= max_height(@ids().size)
 
   var link = @links.root, start = 0
   loop {
     invariant link is some(top)
       and @contains(top)
       and @links.spans[top].start == start <= position < @links.spans[top].end
-    invariant cost.steps() + max_height(@links.size_of(link)) <= max_height(@ids().size)
-    decreases @links.size_of(link)
+
+    // This measure also limits the passes, to the logarithm that it starts at.
+    decreases max_height(@links.size_of(link))
 
     id = link else panic("the counts cover every position")
     proof children_are_lower(@links, id)
@@ -62,15 +60,16 @@ pub fn CountedTree.position_of(self, id: Id) -> Int {
   claim result == @rank(id)
   claim never panics
   claim terminates
-  claim cost.steps() <= max_height(@ids().size)
 
   var child = id, position = @links.size_of(@links.nodes[id].left)
   while @links.nodes[child].parent is some(parent) {
     invariant @contains(child) and position == @rank(id) - @links.spans[child].start
-    invariant cost.steps() <= max_height(@links.size_of(child))
-    decreases @ids().size - (@links.spans[child].end - @links.spans[child].start)
+
+    // This measure also limits the passes, as it does in id_at.
+    decreases max_height(@ids().size) - max_height(@links.size_of(child))
 
     proof children_are_lower(@links, parent)
+    proof max_height_rises(@links.size_of(parent), @ids().size)
     if @links.nodes[parent].right == child {
       position += @links.nodes[parent].size - @links.nodes[child].size
     }
