@@ -93,3 +93,16 @@ test "view panics if its name was never given to a view, or that view was remove
 
   expect outcome == if name == "by length" { none } else { "the list has no view with this name" }
 }
+
+type Filter = all | longer_than(F64)
+
+// Such a view could never be read, rebuilt or removed, and every edit would still pay for it.
+test "set_view panics if its name has a NaN, since that equals no name" {
+  length = each(3.5, -0.0, F64.infinity(), 0.0 / 0.0)
+  outcome = panic_of(() => {
+    var birds = LiveList<Text, Filter, Int>.new()
+    birds.set_view(:longer_than(length), (_, bird) => bird.size)
+  })
+
+  expect outcome == if length.is_nan() { "Requires" } else { none }
+}
