@@ -218,6 +218,7 @@ pub fn LiveList.set_view(
   key_of: fn(Name, Item) -> SortKey?,
   direction: Direction = :ascending,
 ) {
+  claim @has_view(name)
   claim identical(@contents(), (old self).contents())
   claim identical(
     @names(),
@@ -242,7 +243,7 @@ pub fn LiveList.set_view(
 // Returns whether there was such a view.
 pub fn LiveList.remove_view(edit self, name: Name) -> ignorable Bool {
   claim identical(@contents(), (old self).contents())
-  claim result == (old self).has_view(name)
+  claim result == (old self).has_view(name) and not @has_view(name)
   claim identical(
     @views,
     if (old self).index_of(name) is some(index) { (old @views).without(index) } else { old @views },

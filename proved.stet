@@ -73,6 +73,12 @@ pub fn with_tuple_keys(steps: [Step<Text, Text>], key_of: fn(Text, Text) -> (Int
   _ = after_steps(steps, key_of)
 }
 
+// A name may have a float in it, and then it needn't equal itself.
+pub fn with_float_names(edit list: LiveList<Int, F64, Int>, added: F64, removed: F64) {
+  list.set_view(added, (_, item) => item)
+  list.remove_view(removed)
+}
+
 // An importer proves the claims again for its own key_of. They have to allow one that does sums,
 // whose results a proof doesn't take to fit in an Int.
 pub fn with_computed_keys(edit list: LiveList<Int, Int, Int>, step: Step<Int, Int>) {
