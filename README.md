@@ -70,7 +70,7 @@ The changes are a list with a `(name, change)` for each view, in the order that 
 - The list remembers the keys that `key_of` gave, and never asks again by itself. When a filter or a sort order changes, call `set_view`. That reports no changes, so copy the view again.
 - All of a list's views have one type of key. To sort one by a number and another by a text, use a tuple, as the demo does.
 - Items whose keys tie are in the list's order, even in a descending view. A key that is or contains a NaN goes last.
-- A lookup that's out of range returns none. An edit or a replay that's out of range panics, as it does on a List, and so does `view` with an unknown name.
+- A lookup that's out of range returns none. An edit or a replay that's out of range panics, as it does on a List. So does `view` with an unknown name, and `set_view` with a name that contains a NaN, since no name would equal it.
 
 ## Speed
 For n items, a lookup takes O(log n) time. An edit takes that for each view, or O(log² n) where many keys tie. `set_view` and `items` take O(n log n). As with a List's `push`, an edit sometimes has to move the list to more room, so its time is an average.
@@ -96,7 +96,7 @@ Where the proofs stop:
 ## What's only tested
 - How long each call takes as a whole. test/growth.py counts each call's work on a list, and on one that's 64 times as long, and fails if it more than triples (for each item, where a call visits them all). test/large.sh edits and checks a list of a million items.
 - The edits, `replay` and the calls that add, find and remove views don't panic when they're valid. Their indexes are checked at run time.
-- An edit or a replay that's out of range panics, and so does `view` with an unknown name. That's checked at run time, on every call, and tests/panics.tests tries each.
+- An edit or a replay that's out of range panics, and so do `view` with an unknown name and `set_view` with a NaN in its name. That's checked at run time, on every call, and tests/panics.tests tries each.
 - `key_of` is called once for each view, in order.
 - Tuple keys that contain a NaN, and items that can't be copied or compared.
 

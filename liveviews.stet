@@ -218,6 +218,7 @@ pub fn LiveList.set_view(
   key_of: fn(Name, Item) -> SortKey?,
   direction: Direction = :ascending,
 ) {
+  require name == name  // A view whose name has a NaN could never be read or removed.
   claim @has_view(name)
   claim identical(@contents(), (old self).contents())
   claim identical(
