@@ -1,6 +1,6 @@
-// The calls whose work test/growth.sh counts, on a short list and on a long one.
+// The calls whose work test/growth.py counts, on a short list and on a long one.
 
-import liveviews { LiveList }
+import liveviews { Change, LiveList }
 
 const repeats = 500
 
@@ -79,5 +79,17 @@ pub fn call_once(edit numbers: Numbers, call: WholeListCall) {
       numbers.set_view(:tied, key_of)
     }
     :rebuild_view => numbers.set_view(:rising, key_of, :descending)
+  }
+}
+
+pub type Replay = move_down
+
+pub fn replay_many(edit screen: List<Int>, replay: Replay) {
+  for n in 0..repeats {
+    change: Change = match replay {
+      :move_down => :moved(0, 1)
+    }
+
+    change.replay(edit screen, n)
   }
 }

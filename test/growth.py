@@ -15,16 +15,18 @@ MAX_GROWTH = 3
 def count_work(size):
     """Returns the work of each call, which is for each item if the call has to visit them all."""
     lines = (
-        f"var numbers = numbers_below({size})\n"
+        f"var numbers = numbers_below({size}), screen = List.filled({size}, 0)\n"
         "  repeat(edit numbers, each(Call.all))\n"
+        "  replay_many(edit screen, each(Replay.all))\n"
         "  call_once(edit numbers, each(WholeListCall.all))\n"
     )
     command = ["stet", "eval", "bench/growth.stet", "--cost", "--json", "--for", "2m"]
     output = subprocess.run(command, input=lines, stdout=subprocess.PIPE, text=True, check=True)
-    (setup,), calls, whole_list_calls = (line["cases"] for line in json.loads(output.stdout)["lines"])
+    results = json.loads(output.stdout)["lines"]
+    (setup,), calls, replays, whole_list_calls = (line["cases"] for line in results)
 
     work = {"building the list": setup["work"] / size}
-    for cases, divisor in (calls, 1), (whole_list_calls, size):
+    for cases, divisor in (calls + replays, 1), (whole_list_calls, size):
         assert cases, output.stdout
         for case in cases:
             assert case["ending"] == "finished", case
