@@ -1,8 +1,10 @@
 // The calls whose work test/growth.py counts, on a short list and on a long one.
 
 import liveviews { Change, LiveList }
+import random
 
 const repeats = 500
+const few_rows = 8
 
 // Keys hardly ever tie in the first two views, and always do in the third.
 type Tab = rising | falling | tied
@@ -82,14 +84,34 @@ pub fn call_once(edit numbers: Numbers, call: WholeListCall) {
   }
 }
 
-pub type Replay = move_down
+// Each of these puts only a few items on other rows, however long the copy is.
+pub type Replay =
+  | replay_short_move
+  | replay_update
+  | replay_unchanged
+  | replay_late_insert
+  | replay_late_remove
 
 pub fn replay_many(edit screen: List<Int>, replay: Replay) {
+  var rng = random.new(1)
   for n in 0..repeats {
+    row = rng.below(screen.size - few_rows)
+    late_row = screen.size - 1 - rng.below(few_rows)
     change: Change = match replay {
-      :move_down => :moved(0, 1)
+      :replay_short_move => :moved(row + rng.below(few_rows), row + rng.below(few_rows))
+      :replay_update => :updated(row)
+      :replay_unchanged => :unchanged
+      :replay_late_insert => :inserted(late_row)
+      :replay_late_remove => :removed(late_row)
     }
 
     change.replay(edit screen, n)
   }
+}
+
+// It has room for the inserts, so that moving it to more isn't counted as their work.
+pub fn screen_of(size: Int) -> List<Int> {
+  var screen = List.filled(size, 0)
+  screen.reserve(repeats)
+  screen
 }

@@ -15,7 +15,7 @@ MAX_GROWTH = 3
 def count_work(size):
     """Returns the work of each call, which is for each item if the call has to visit them all."""
     lines = (
-        f"var numbers = numbers_below({size}), screen = List.filled({size}, 0)\n"
+        f"var numbers = numbers_below({size}), screen = screen_of({size})\n"
         "  repeat(edit numbers, each(Call.all))\n"
         "  replay_many(edit screen, each(Replay.all))\n"
         "  call_once(edit numbers, each(WholeListCall.all))\n"
