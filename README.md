@@ -75,6 +75,8 @@ The changes are a list with a `(name, change)` for each view, in the order that 
 ## Speed
 For n items, a lookup takes O(log n) time. An edit takes that for each view, or O(log² n) where many keys tie. `set_view` and `items` take O(n log n). As with a List's `push`, an edit sometimes has to move the list to more room, so its time is an average.
 
+`replay` takes time in proportion to the rows that it shifts in your copy. Those are the rows after an insertion or a removal, or between the two ends of a move.
+
 With a million items and two views, bench/main.stet measured 5 to 10 µs for an edit at a random position, 3 µs to translate a row there and back, and 0.6 s to sort a new view. It used about 210 MB. Each view needs 32 bytes and room for a key for every item, even a hidden one, and a removed item's room is kept for the next.
 
 ## What's proved

@@ -29,8 +29,10 @@ pub fn Change.replay<T: Copy + Owned>(self, edit rows: List<T>, item: T) {
     :removed(row) => _ = rows.remove(row)
     :updated(row) => rows[row] = item
     :moved(row, new_row) => {
-      _ = rows.remove(row)
-      rows.insert(new_row, item)
+      // Removing the row and inserting it again would shift all the later rows too.
+      edit span = rows[min(row, new_row)..=max(row, new_row)]
+      if row < new_row { span.rotate_left(1) } else { span.rotate_right(1) }
+      rows[new_row] = item
     }
     :unchanged => {}
   }
