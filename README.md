@@ -91,7 +91,7 @@ With a million items and two views, bench/main.stet measured 5 to 10 µs for an 
 - Finding a position in a tree, or an item's position, takes O(log n) steps, which is at most 45 for a million items. `get` does one such search at most, and a translation does two. That they do no other slow work is only tested.
 
 Where the proofs stop:
-- **Types.** The edits and `set_view` are proved for `Int`, `F64` (with NaN) and `(Int, Text)` keys, with any number of views. The lookups and `replay` are proved for `Int` items and keys. Other types run the same code, and your program proves it for them if one of its own claims relies on it.
+- **Types.** The edits and `set_view` are proved for `Int`, `F64`, `(Int, Text)` and `(Int, F64)` keys, NaNs included, with any number of views. The lookups and `replay` are proved for `Int` items and keys. Other types run the same code, and your program proves it for them if one of its own claims relies on it.
 - **`key_of`.** It may be any function that doesn't edit anything or use a port.
 - **Panics.** Except where they say "never panic", the proofs are about calls that return.
 
@@ -100,6 +100,6 @@ Where the proofs stop:
 - The edits, `replay` and the calls that add, find and remove views don't panic when they're valid. Their indexes are checked at run time.
 - An edit or a replay that's out of range panics, and so do `view` with an unknown name and `set_view` with a NaN in its name. That's checked at run time, on every call, and tests/panics.tests tries each.
 - `key_of` is called once for each view, in order.
-- Tuple keys that contain a NaN, and items that can't be copied or compared.
+- Items that can't be copied or compared.
 
 tests/model.tests also compares the calls with a plain List that's filtered and sorted from scratch after each step, with up to seventy views.

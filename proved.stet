@@ -59,7 +59,7 @@ pub type Step<Item: Owned, Name: Owned> =
   | remove_view(Name)
 
 // A generic function is only proved for the types and closures that its callers give it. Nothing
-// calls these three, so their key_of stands for any function at all. Their names are Ints and
+// calls these four, so their key_of stands for any function at all. Their names are Ints and
 // Texts, so there may be any number of views.
 pub fn with_int_keys(steps: [Step<Int, Int>], key_of: fn(Int, Int) -> Int?) {
   _ = after_steps(steps, key_of)
@@ -70,6 +70,10 @@ pub fn with_float_keys(steps: [Step<Text, Int>], key_of: fn(Int, Text) -> F64?) 
 }
 
 pub fn with_tuple_keys(steps: [Step<Text, Text>], key_of: fn(Text, Text) -> (Int, Text)?) {
+  _ = after_steps(steps, key_of)
+}
+
+pub fn with_floats_in_tuple_keys(steps: [Step<Int, Int>], key_of: fn(Int, Int) -> (Int, F64)?) {
   _ = after_steps(steps, key_of)
 }
 
