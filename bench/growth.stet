@@ -14,6 +14,7 @@ type Numbers = LiveList<Int, Tab, Int>
 pub type Call =
   | size
   | get
+  | has_view
   | view_size
   | view_get
   | position_of
@@ -52,6 +53,7 @@ pub fn repeat(edit numbers: Numbers, call: Call) {
     match call {
       :size => _ = numbers.size()
       :get => _ = numbers.get(index)
+      :has_view => _ = numbers.has_view(tab)
       :view_size => _ = numbers.view(tab).size()
       :view_get => _ = numbers.view(tab).get(index)
       :position_of => _ = numbers.view(tab).position_of(index)
