@@ -3,6 +3,7 @@
 ## Open questions about the spec
 - **How does the user supply visibility and a sort key?** The spec doesn't say. Here an edit takes a function that's asked once for each view, and answers with a key, or with none to hide the item.
 - **What is an item's "place"?** Here it's the item's row number in the view. A new key that leaves the item on the same row is an update, and not a move.
+- **Should a list that shrinks give its memory back?** The spec doesn't say. Here it doesn't, so a list that was once long stays costly (README.md, "Speed"). It could renumber its items whenever most have gone, but then an occasional `remove` would have to rebuild every view.
 
 ## Rules that must always hold
 1. A view shows exactly my visible items, each once, in the order of their keys. Items whose keys tie are in the order of the source.

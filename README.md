@@ -73,11 +73,13 @@ The changes are a list with a `(name, change)` for each view, in the order that 
 - A lookup that's out of range returns none. An edit or a replay that's out of range panics, as it does on a List. So does `view` with an unknown name, and `set_view` with a name that contains a NaN, since no name would equal it.
 
 ## Speed
-For n items, a lookup takes O(log n) time. An edit takes that for each view, or O(log² n) where many keys tie. `set_view` and `items` take O(n log n). As with a List's `push`, an edit sometimes has to move the list to more room, so its time is an average.
+For n items, a lookup takes O(log n) time. An edit takes that for each view, or O(log² n) where many keys tie. `set_view` and `items` take O(n log n). As with a List's `push`, an edit sometimes has to move the list to more room, so its time is an average. Finding a view by its name goes through the views one by one.
 
 `replay` takes time in proportion to the rows that it shifts in your copy. Those are the rows after an insertion or a removal, or between the two ends of a move.
 
-With a million items and two views, bench/main.stet measured 5 to 10 µs for an edit at a random position, 3 µs to translate a row there and back, and 0.6 s to sort a new view. It used about 210 MB. Each view needs 32 bytes and room for a key for every item, even a hidden one, and a removed item's room is kept for the next.
+With a million items and two views, bench/main.stet measured 5 to 10 µs for an edit at a random position, 3 µs to translate a row there and back, and 0.6 s to sort a new view. It used about 210 MB. Each view needs 32 bytes and room for a key for every item, even a hidden one.
+
+A removed item's room is kept for the next, and is never given back. So a view's memory, and some of `set_view`'s time, go by the most items that the list has ever held. With one item left of a million, `set_view` took about 15 ms. To get the room back, make a new list.
 
 ## What's proved
 - After any edits, a view shows exactly the items that you gave a key there, each once, in the order of a stable sort. For Int keys, that's also proved to be what the standard library's filter and stable sort give.
@@ -85,6 +87,7 @@ With a million items and two views, bench/main.stet measured 5 to 10 µs for an 
 - Each change that an edit reports gives the item's true rows before and after. Replaying it on a copy of the view gives the new view.
 - An update is reported as a move exactly when the item is visible before and after, and its row differs.
 - An edit changes only the item that it names. The others keep their values, their order and their keys.
+- A view can be found by its name after `set_view`, and can't after `remove_view`.
 - An edit asks for its keys before it changes anything. This is proved of the helper that calls `key_of`. That nothing else calls it is only tested.
 - The counted trees under all this stay balanced, whatever order the edits come in. Inserting into one and removing from one always end, and never panic when they're given arguments in range.
 - `size`, `get`, `position_of` and `row_of` never panic, whatever the index, and nor does `items`.
@@ -92,7 +95,7 @@ With a million items and two views, bench/main.stet measured 5 to 10 µs for an 
 
 Where the proofs stop:
 - **Types.** The edits and `set_view` are proved for `Int`, `F64`, `(Int, Text)` and `(Int, F64)` keys, NaNs included, with any number of views. The lookups and `replay` are proved for `Int` items and keys. Other types run the same code, and your program proves it for them if one of its own claims relies on it.
-- **`key_of`.** It may be any function that doesn't edit anything or use a port.
+- **`key_of`.** The proofs cover any function that doesn't edit anything or use a port. You can pass one that does, but it isn't covered.
 - **Panics.** Except where they say "never panic", the proofs are about calls that return.
 
 ## What's only tested
