@@ -1,9 +1,7 @@
 # Notes
 
 ## Open questions about the spec
-- **How does the user supply visibility and a sort key?** The spec doesn't say. Here an edit takes a function that's asked once for each view, and answers with a key, or with none to hide the item.
-- **What is an item's "place"?** Here it's the item's row number in the view. A new key that leaves the item on the same row is an update, and not a move.
-- **Should a list that shrinks give its memory back?** The spec doesn't say. Here it doesn't, so a list that was once long stays costly (README.md, "Speed"). It could renumber its items whenever most have gone, but then an occasional `remove` would have to rebuild every view.
+None.
 
 ## Rules that must always hold
 1. A view shows exactly my visible items, each once, in the order of their keys. Items whose keys tie are in the order of the source.
@@ -12,8 +10,18 @@
 4. An update is reported as a move only when the item's row really changes.
 5. An edit changes only the item that I named. No other item is lost, repeated, reordered or given another key.
 6. Edits and lookups stay quick however long the list is, and whatever order the edits come in.
+7. A refresh leaves its view just as a rebuild would, and touches neither the source, the other views nor their order.
+8. Making a refresh's steps one by one, or replaying its report whole, leaves my copy identical to the view, and later edits keep it so.
+9. A refresh never removes or inserts an item that stays visible, and never reports more moves than are needed.
+10. A selection that I follow through a refresh is still on the very same item.
+11. A refresh and its replay each take O(n log n) time at most, however many rows move. Following a row takes O(log n).
 
 ## Other rules
+- Visibility and keys are supplied with each edit, by a function that answers with a key, or with none to hide the item.
+- An item's "place" is its row number. A new key that leaves the item on the same row is an update, and not a move.
+- A list that shrinks keeps its room, so a rebuild or a refresh of a list that was once long stays costly.
 - An update of a visible item is always reported, even if the new item and its key equal the old ones. Items needn't have `==`.
 - An edit calls `key_of` once for each view, in the order that the views were added, and before it changes anything.
 - A view that's rebuilt by `set_view` keeps its place in the list of changes.
+- A refresh calls `key_of` once for each item, in the source's order, and before it changes anything. With an unknown name, it panics without calling it.
+- Replaying a report asks for all of its new entries before it changes the copy.
