@@ -14,6 +14,7 @@ part internal/view_lemmas
 import ./internal/change { with_inserted }
 import ./internal/counted_tree { CountedTree }
 import ./internal/key_order { is_stably_before }
+import ./internal/report
 import ./internal/rows { Rows }
 import ./internal/source { Source }
 
@@ -23,6 +24,9 @@ pub type Change = change.Change
 
 // What an edit did to each view, in the order that the views were added.
 pub type Changes<Name> = List<(Name, Change)>
+
+// What a refresh did to a view. It's a value of its own, which later edits don't affect.
+pub type Report = report.Report
 
 // A view is ascending or descending. Either way, items whose keys tie are in the source's order.
 pub type Direction = key_order.Direction
@@ -211,7 +215,8 @@ pub fn LiveList.remove(edit self, position: Int) -> ignorable (Item, Changes<Nam
 }
 
 // Adds a view of the items that are in the list now and those that come later. If a view has this
-// name already, it's filtered and sorted afresh, so a copy of it has to be made again.
+// name already, it's filtered and sorted afresh, so a copy of it has to be made again. To keep the
+// copy, use refresh_view.
 pub fn LiveList.set_view(
   edit self,
   name: Name,
@@ -239,6 +244,20 @@ pub fn LiveList.set_view(
     some(index) => @views[index].rows = rows
     none => @views.push(NamedRows { name, rows })
   }
+}
+
+// Filters and sorts a view afresh, as set_view does, and reports what that did to its rows. Panics
+// if no view has this name.
+pub fn LiveList.refresh_view(
+  edit self,
+  name: Name,
+  key_of: fn(Name, Item) -> SortKey?,
+  direction: Direction = :ascending,
+) -> ignorable Report {
+  index = @find_view(name) else panic("the list has no view with this name")
+  rows = Rows.new(@source.order, direction, id => key_of(name, @source.item(id)))
+  before = replace(edit @views[index].rows, rows)
+  report.between(before.order, @views[index].rows.order)
 }
 
 // Returns whether there was such a view.

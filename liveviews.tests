@@ -146,6 +146,14 @@ test "set_view asks once about each item, and only for its own view" {
   expect asked == birds.items().map(bird => (name, bird))
 }
 
+test "refresh_view asks once about each item, even a hidden one, and only for its own view" {
+  var birds = birds_with([:long_only, :by_name]), asked = List<(Tab, Text)>()
+  birds.insert(1, "kite", bird_key)
+  name = each(Tab.long_only, Tab.by_name)
+  birds.refresh_view(name, (tab, bird) => logged_key(edit asked, tab, bird))
+  expect asked == birds.items().map(bird => (name, bird))
+}
+
 unique type Ticket { number: Int }
 
 test "items needn't be copied or compared, and an update with the same key is still reported" {

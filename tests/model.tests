@@ -1,6 +1,6 @@
 // Runs a LiveList beside a plain List, which is filtered and sorted from scratch after every step.
 
-import liveviews { Change, Changes, Direction, LiveList }
+import liveviews { Change, Changes, Direction, LiveList, Report }
 
 type Name = Int
 
@@ -11,13 +11,14 @@ type Keys = [SortKey?; 3]
 // The serial number tells apart items that have the same keys.
 data Item { serial: Int, keys: Keys }
 
-// A u8 picks a position or a name.
+// A u8 picks a position, a name or a sorting.
 type Step =
   | insert(u8, Keys)
   | push(Keys)
   | update(u8, Keys)
   | remove(u8)
   | set_view(u8, Direction)
+  | refresh_view(u8, u8, Direction)
   | remove_view(u8)
 
 type Steps = List<Step> where it.size <= 100
@@ -29,19 +30,20 @@ type Trial {
   model: List<Item> = [],
   copies: Map<Name, List<Item>> = Map(),
   directions: Map<Name, Direction> = Map(),
+  sortings: Map<Name, Int> = Map(),  // A view's sorting is its name, until it's refreshed.
 }
 
-// The first three views keep the order of an item's keys, and the later ones shuffle and hide them.
-fn key_of(name: Name, item: Item) -> Int? {
-  key = try item.keys[name % 3]
-  shuffled = (key + 1) * (name / 3 + 1) % 11
+// The first three sortings keep the order of an item's keys, and the rest shuffle and hide them.
+fn key_of(sorting: Int, item: Item) -> Int? {
+  key = try item.keys[sorting % 3]
+  shuffled = (key + 1) * (sorting / 3 + 1) % 11
   if shuffled == 10 { none } else { shuffled }
 }
 
 fn Trial.filtered_and_sorted(self, name: Name) -> List<Item> {
   sign = if @directions[name] == :ascending { 1 } else { -1 }
-  visible = @model.filter(item => key_of(name, item) is not none)
-  visible.sorted_by(item => sign * (key_of(name, item) else 0))
+  visible = @model.filter(item => key_of(@sortings[name], item) is not none)
+  visible.sorted_by(item => sign * (key_of(@sortings[name], item) else 0))
 }
 
 fn Trial.run(edit self, step: Step, serial: Int) {
@@ -55,18 +57,18 @@ fn Trial.take_step(edit self, step: Step, serial: Int) {
       item = Item { serial, keys }
       position = Int(pick) % (@model.size + 1)
       @model.insert(position, item)
-      @follow(@list.insert(position, item, key_of), item)
+      @follow(@list.insert(position, item, (name, new) => key_of(@sortings[name], new)), item)
     }
     :push(keys) => {
       item = Item { serial, keys }
       @model.push(item)
-      @follow(@list.push(item, key_of), item)
+      @follow(@list.push(item, (name, new) => key_of(@sortings[name], new)), item)
     }
     :update(pick, keys) => if not @model.is_empty() {
       position = Int(pick) % @model.size
       item = Item { serial: @model[position].serial, keys }
       @model[position] = item
-      @follow(@list.update(position, item, key_of), item)
+      @follow(@list.update(position, item, (name, new) => key_of(@sortings[name], new)), item)
     }
     :remove(pick) => if not @model.is_empty() {
       position = Int(pick) % @model.size
@@ -78,7 +80,17 @@ fn Trial.take_step(edit self, step: Step, serial: Int) {
       name = Int(pick) % @name_count
       @list.set_view(name, key_of, direction)
       @directions[name] = direction
+      @sortings[name] = name
       @copies[name] = @list.view(name).items()
+    }
+    :refresh_view(pick, sorting, direction) => if not @copies.is_empty() {
+      name = @copies.keys()[Int(pick) % @copies.size]
+      report = @list.refresh_view(name, (_, item) => key_of(sorting, item), direction)
+      @directions[name] = direction
+      @sortings[name] = sorting
+      after = @filtered_and_sorted(name)
+      expect_report(report, @copies[name], after)
+      @copies[name] = after
     }
     :remove_view(pick) => {
       name = Int(pick) % @name_count
@@ -107,6 +119,12 @@ fn describes(change: Change, before: Int?, after: Int?) -> Bool {
     :moved(row, new_row) => before == row and after == new_row and row != new_row
     :unchanged => before is none and after is none
   }
+}
+
+// Checks a report against the items that the model's view showed, and those that it shows now.
+fn expect_report(report: Report, before: [Item], after: [Item]) {
+  for row, item in before { expect report.follow_selection(row) == after.find(item) }
+  for row in [-1, before.size] { expect report.follow_selection(row) is none }
 }
 
 fn Trial.expect_agreement(self) {

@@ -94,6 +94,18 @@ test "view panics if its name was never given to a view, or that view was remove
   expect outcome == if name == "by length" { none } else { "the list has no view with this name" }
 }
 
+test "refresh_view panics if no view has its name" {
+  name = each("by length", "unknown", "removed")
+  outcome = panic_of(() => {
+    var birds = birds_of(3)
+    birds.set_view("removed", by_length)
+    birds.remove_view("removed")
+    birds.refresh_view(name, (_, _) => if name == "by length" { 0 } else { panic("it was asked") })
+  })
+
+  expect outcome == if name == "by length" { none } else { "the list has no view with this name" }
+}
+
 type Filter = all | longer_than(F64)
 
 // Such a view could never be read, rebuilt or removed, and every edit would still pay for it.

@@ -1,0 +1,67 @@
+// Examples of what a refresh reports. tests/model.tests tries generated ones.
+
+import liveviews { LiveList, Report }
+
+type Words = LiveList<Text, Text, Text>
+
+fn fruits() -> Words {
+  var words = Words.new()
+  words.set_view("shown", (_, word) => word)
+  for word in ["pear", "fig", "apple", "plum", "kiwi", "lime"] { words.push(word, (_, _) => word) }
+
+  words
+}
+
+fn search(edit words: Words, query: Str) -> Report {
+  words.refresh_view("shown", (_, word) => if word.contains(query) { word } else { none })
+}
+
+type Letters = LiveList<Char, Text, Int>
+
+// A list of these letters, whose view shows some of them, in the order that they have in `shown`.
+fn letters_of(source: Str, shown: Str) -> Letters {
+  var letters = Letters.new()
+  for letter in source.chars { letters.push(letter, (_, _) => none) }
+  letters.set_view("shown", (_, letter) => shown.char_list().find(letter))
+  letters
+}
+
+fn show(edit letters: Letters, shown: Str) -> Report {
+  letters.refresh_view("shown", (_, letter) => shown.char_list().find(letter))
+}
+
+test "a search hides a run of rows, and clearing it brings them back" {
+  var words = fruits()
+  report = search(edit words, "p")
+  expect words.view("shown").items() == ["apple", "pear", "plum"]
+  expect report.follow_selection(4) == 1 and report.follow_selection(2) is none
+  for row in [Int.min_value(), -1, 6, Int.max_value()] {
+    expect report.follow_selection(row) is none
+  }
+
+  _ = search(edit words, "")
+  expect words.view("shown").items() == ["apple", "fig", "kiwi", "lime", "pear", "plum"]
+}
+
+test "one refresh can remove, move and insert" {
+  var letters = letters_of("ABCDEF", "ABCDE")
+  report = show(edit letters, "CFDEA")
+  expect letters.view("shown").items() == "CFDEA".char_list()
+  expect List.filled_by(5, row => report.follow_selection(row)) == [4, none, 0, 2, 3]
+}
+
+test "later edits go by the new keys, even if the refresh moved nothing" {
+  var letters = letters_of("ABCD", "")
+  letters.set_view("shown", (_, letter) => if letter == 'D' { 2 } else { 1 })
+  letters.refresh_view("shown", (_, letter) => if letter == 'D' { 20 } else { 10 })
+  expect letters.push('E', (_, _) => 15) == [("shown", :inserted(3))]
+}
+
+test "hiding everything leaves the source and the other views alone" {
+  var words = Words.new()
+  for name in ["first", "second"] { words.set_view(name, (_, word) => word) }
+  for _ in 0..3 { words.push("fig", (_, word) => word) }
+  report = words.refresh_view("first", (_, _) => none)
+  for row in 0..3 { expect report.follow_selection(row) is none }
+  expect words.remove(1).1 == [("first", :unchanged), ("second", :removed(1))]
+}
