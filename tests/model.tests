@@ -123,8 +123,15 @@ fn describes(change: Change, before: Int?, after: Int?) -> Bool {
 
 // Checks a report against the items that the model's view showed, and those that it shows now.
 fn expect_report(report: Report, before: [Item], after: [Item]) {
-  for row, item in before { expect report.follow_selection(row) == after.find(item) }
-  for row in [-1, before.size] { expect report.follow_selection(row) is none }
+  for row, item in before {
+    expect report.follow_selection(row) == after.find(item)
+    candidates = before[row..].list() + before[..row].reversed()
+    expect report.follow_cursor(row) == candidates.filter_map(other => after.find(other)).first()
+  }
+
+  for row in [-1, before.size] {
+    expect report.follow_selection(row) is none and report.follow_cursor(row) is none
+  }
 }
 
 fn Trial.expect_agreement(self) {

@@ -35,12 +35,30 @@ test "a search hides a run of rows, and clearing it brings them back" {
   report = search(edit words, "p")
   expect words.view("shown").items() == ["apple", "pear", "plum"]
   expect report.follow_selection(4) == 1 and report.follow_selection(2) is none
+  expect report.follow_cursor(4) == 1 and report.follow_cursor(2) == 1
   for row in [Int.min_value(), -1, 6, Int.max_value()] {
-    expect report.follow_selection(row) is none
+    expect report.follow_selection(row) is none and report.follow_cursor(row) is none
   }
 
   _ = search(edit words, "")
   expect words.view("shown").items() == ["apple", "fig", "kiwi", "lime", "pear", "plum"]
+}
+
+test "a search can hide rows at both ends, and the next can replace them" {
+  var words = fruits()
+  with_i = search(edit words, "i")
+  expect words.view("shown").items() == ["fig", "kiwi", "lime"]
+  expect with_i.follow_cursor(5) == 2 and with_i.follow_cursor(0) == 0
+
+  _ = search(edit words, "l")
+  expect words.view("shown").items() == ["apple", "lime", "plum"]
+}
+
+test "a cursor goes by the old order, and never to an item that was hidden" {
+  var letters = letters_of("ABCDEF", "ABCDE")
+  report = show(edit letters, "FDB")
+  expect List.filled_by(5, row => report.follow_cursor(row)) == [2, 2, 1, 1, 1]
+  expect show(edit letters, "ACE").follow_cursor(each(0..3)) is none
 }
 
 test "one refresh can remove, move and insert" {
@@ -62,6 +80,9 @@ test "hiding everything leaves the source and the other views alone" {
   for name in ["first", "second"] { words.set_view(name, (_, word) => word) }
   for _ in 0..3 { words.push("fig", (_, word) => word) }
   report = words.refresh_view("first", (_, _) => none)
-  for row in 0..3 { expect report.follow_selection(row) is none }
+  for row in 0..3 {
+    expect report.follow_selection(row) is none and report.follow_cursor(row) is none
+  }
+
   expect words.remove(1).1 == [("first", :unchanged), ("second", :removed(1))]
 }
