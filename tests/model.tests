@@ -90,7 +90,7 @@ fn Trial.take_step(edit self, step: Step, serial: Int) {
       @sortings[name] = sorting
       after = @filtered_and_sorted(name)
       expect_report(report, @copies[name], after)
-      @copies[name] = after
+      report.replay(edit @copies[name], row => after[row])
     }
     :remove_view(pick) => {
       name = Int(pick) % @name_count
@@ -132,6 +132,16 @@ fn expect_report(report: Report, before: [Item], after: [Item]) {
   for row in [-1, before.size] {
     expect report.follow_selection(row) is none and report.follow_cursor(row) is none
   }
+
+  // An entry says where it came from, so a survivor can't pass with a new one.
+  var entries = List<Int?>.filled_by(before.size, row => row), asked = List<Int>()
+  report.replay(edit entries, row => {
+    asked.push(row)
+    none
+  })
+
+  expect entries == after.map(item => before.find(item))
+  expect asked == List.filled_by(after.size, row => row).filter(row => entries[row] is none)
 }
 
 fn Trial.expect_agreement(self) {

@@ -106,6 +106,18 @@ test "refresh_view panics if no view has its name" {
   expect outcome == if name == "by length" { none } else { "the list has no view with this name" }
 }
 
+test "replaying a report panics at once unless the copy has the view's old length" {
+  (size, copy_size) = (each(0, 3), each(0..5))
+  outcome = panic_of(() => {
+    var birds = birds_of(size), rows = List.filled(copy_size, 0)
+    birds.push("wren", (_, _) => none)
+    report = birds.refresh_view("by length", by_length)
+    report.replay(edit rows, _ => if copy_size == size { 1 } else { panic("it was asked") })
+  })
+
+  expect outcome == if copy_size == size { none } else { "Requires" }
+}
+
 type Filter = all | longer_than(F64)
 
 // Such a view could never be read, rebuilt or removed, and every edit would still pay for it.

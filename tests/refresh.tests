@@ -66,6 +66,43 @@ test "one refresh can remove, move and insert" {
   report = show(edit letters, "CFDEA")
   expect letters.view("shown").items() == "CFDEA".char_list()
   expect List.filled_by(5, row => report.follow_selection(row)) == [4, none, 0, 2, 3]
+
+  var screen = "abcde".char_list(), asked = List<Int>()
+  report.replay(edit screen, row => {
+    asked.push(row)
+    'f'
+  })
+
+  expect asked == [1] and screen == "cfdea".char_list()
+}
+
+unique type Widget { number: Int }
+
+test "neither the items nor a copy's entries need be copied or compared" {
+  var list = LiveList<Widget, Text, Int>.new()
+  for number in 0..3 { list.push(Widget { number }, (_, _) => none) }
+  list.set_view("shown", (_, item) => if item.number < 2 { item.number } else { none })
+  var screen = List.filled_by(2, row => Widget { number: 10 + row })
+  report = list.refresh_view("shown", (_, item) => item.number, :descending)
+  report.replay(edit screen, row => Widget { number: 20 + row })
+  expect screen.map(widget => widget.number) == [20, 11, 10]
+}
+
+test "a copy's entries may be none" {
+  var letters = letters_of("ABC", "AB"), screen: List<Int?> = [none, 7]
+  show(edit letters, "BCA").replay(edit screen, _ => none)
+  expect screen == [7, none, none]
+}
+
+test "equal items are told apart" {
+  var letters = letters_of("AAA", "A"), screen: List<Int> = [0, 1, 2], key = 0
+  report = letters.refresh_view("shown", (_, _) => {
+    key -= 1
+    key
+  })
+
+  report.replay(edit screen, _ => panic("no row is inserted"))
+  expect screen == [2, 1, 0] and report.follow_selection(0) == 2
 }
 
 test "later edits go by the new keys, even if the refresh moved nothing" {
