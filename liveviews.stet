@@ -17,6 +17,7 @@ import ./internal/key_order { is_stably_before }
 import ./internal/report
 import ./internal/rows { Rows }
 import ./internal/source { Source }
+import ./internal/step
 
 // What an edit did to one view: inserted(row), removed(row), updated(row), moved(row, new_row) or
 // unchanged.
@@ -27,6 +28,10 @@ pub type Changes<Name> = List<(Name, Change)>
 
 // What a refresh did to a view. It's a value of its own, which later edits don't affect.
 pub type Report = report.Report
+
+// One of a report's steps: removed(first_row, count), moved(row, new_row) or
+// inserted(first_row, count).
+pub type Step = step.Step
 
 // A view is ascending or descending. Either way, items whose keys tie are in the source's order.
 pub type Direction = key_order.Direction

@@ -1,8 +1,10 @@
 // What a new filter or sort does to one view.
 
 import ./counted_tree { CountedTree }
+import ./step { Step, insertions, moves, removals }
 
 pub type Report {
+  pub readonly steps: List<Step>,  // The removals, then the moves, and then the insertions.
   new_rows: List<Size?>,  // For each old row, its item's new row, or none if it's now hidden.
   old_rows: List<Size?>,  // For each new row, its item's old row, or none if it was hidden.
   survivors: List<Size>,  // The old rows whose items are still visible, from the top down.
@@ -22,7 +24,8 @@ pub fn between(before: CountedTree, after: CountedTree) -> Report {
     survivors.push(old_row)
   }
 
-  Report { new_rows, old_rows, survivors }
+  steps = removals(new_rows) + moves(new_rows.filter_map(row => row)) + insertions(old_rows)
+  Report { steps, new_rows, old_rows, survivors }
 }
 
 // Brings a copy of the view up to date, whatever it holds for a row. An item that's still visible

@@ -142,6 +142,53 @@ fn expect_report(report: Report, before: [Item], after: [Item]) {
 
   expect entries == after.map(item => before.find(item))
   expect asked == List.filled_by(after.size, row => row).filter(row => entries[row] is none)
+  expect_steps(report, before, after)
+}
+
+// Makes a report's steps one by one, and checks each against the rules for its kind.
+fn expect_steps(report: Report, before: [Item], after: [Item]) {
+  var rows = before.list(), moves = 0
+  for step in report.steps {
+    match step {
+      :removed(first, count) => {
+        expect count > 0 and not rows[first..first + count].any(item => after.has(item))
+        rows.remove_range(first, first + count)
+      }
+      :moved(row, new_row) => {
+        expect row != new_row and before.has(rows[row]) and after.has(rows[row])
+        item = rows.remove(row)
+        rows.insert(new_row, item)
+        moves += 1
+      }
+      :inserted(first, count) => {
+        expect count > 0 and not after[first..first + count].any(item => before.has(item))
+        rows.replace_range(first, first, after[first..first + count].list())
+      }
+    }
+  }
+
+  expect rows == after
+  expect moves == before.count(item => after.has(item)) - most_in_same_order(before, after)
+  for at in 1..report.steps.size {
+    expect match (report.steps[at - 1], report.steps[at]) {
+      (:removed(lower, _), :removed(first, count)) => first + count < lower
+      (:inserted(first, count), :inserted(lower, _)) => first + count < lower
+      (:inserted(_, _), _) | (_, :removed(_, _)) => false
+      else => true
+    }
+  }
+}
+
+// The length of a longest common subsequence, by the textbook's table.
+fn most_in_same_order(before: [Item], after: [Item]) -> Int {
+  var most = List.filled(before.size + 1, List.filled(after.size + 1, 0))
+  for i, a in before {
+    for j, b in after {
+      most[i + 1][j + 1] = if a == b { most[i][j] + 1 } else { max(most[i][j + 1], most[i + 1][j]) }
+    }
+  }
+
+  most[before.size][after.size]
 }
 
 fn Trial.expect_agreement(self) {
@@ -184,4 +231,25 @@ test "they agree for every update of every list of three items" {
   trial.run(:set_view(0, each(Direction.all)), 0)
   for serial in 0..3 { trial.run(:push([each(none, 0, 1, 2), none, none]), serial) }
   trial.run(:update(each(0, 1, 2), [each(none, 0, 1, 2), none, none]), 3)
+}
+
+// Refreshes a view of one item for each pair, from the pair's first key to its second.
+fn expect_refresh(keys: [(u8?, u8?)]) {
+  var list = LiveList<Item, Name, u8>.new()
+  for serial in 0..keys.size { list.push(Item { serial, keys: [none; 3] }, (_, _) => none) }
+  list.set_view(0, (_, item) => keys[item.serial].0)
+  before = list.view(0).items()
+  report = list.refresh_view(0, (_, item) => keys[item.serial].1)
+  after = list.view(0).items()
+  list.set_view(0, (_, item) => keys[item.serial].1)
+  expect list.view(0).items() == after
+  expect_report(report, before, after)
+}
+
+test "a report agrees with the model when many rows change places" (keys: [(u8?, u8?); 40]) {
+  expect_refresh(keys)
+}
+
+test "it agrees for every refresh of four items" {
+  expect_refresh(List<(u8?, u8?)>.filled_by(4, _ => (each(none, 0), each(none, 0, 1, 2, 3))))
 }

@@ -34,13 +34,14 @@ test "a search hides a run of rows, and clearing it brings them back" {
   var words = fruits()
   report = search(edit words, "p")
   expect words.view("shown").items() == ["apple", "pear", "plum"]
+  expect report.steps == [:removed(1, 3)]
   expect report.follow_selection(4) == 1 and report.follow_selection(2) is none
   expect report.follow_cursor(4) == 1 and report.follow_cursor(2) == 1
   for row in [Int.min_value(), -1, 6, Int.max_value()] {
     expect report.follow_selection(row) is none and report.follow_cursor(row) is none
   }
 
-  _ = search(edit words, "")
+  expect search(edit words, "").steps == [:inserted(1, 3)]
   expect words.view("shown").items() == ["apple", "fig", "kiwi", "lime", "pear", "plum"]
 }
 
@@ -48,9 +49,10 @@ test "a search can hide rows at both ends, and the next can replace them" {
   var words = fruits()
   with_i = search(edit words, "i")
   expect words.view("shown").items() == ["fig", "kiwi", "lime"]
+  expect with_i.steps == [:removed(4, 2), :removed(0, 1)]
   expect with_i.follow_cursor(5) == 2 and with_i.follow_cursor(0) == 0
 
-  _ = search(edit words, "l")
+  expect search(edit words, "l").steps == [:removed(0, 2), :inserted(0, 1), :inserted(2, 1)]
   expect words.view("shown").items() == ["apple", "lime", "plum"]
 }
 
@@ -65,6 +67,7 @@ test "one refresh can remove, move and insert" {
   var letters = letters_of("ABCDEF", "ABCDE")
   report = show(edit letters, "CFDEA")
   expect letters.view("shown").items() == "CFDEA".char_list()
+  expect report.steps == [:removed(1, 1), :moved(0, 3), :inserted(1, 1)]
   expect List.filled_by(5, row => report.follow_selection(row)) == [4, none, 0, 2, 3]
 
   var screen = "abcde".char_list(), asked = List<Int>()
@@ -105,11 +108,74 @@ test "equal items are told apart" {
   expect screen == [2, 1, 0] and report.follow_selection(0) == 2
 }
 
-test "later edits go by the new keys, even if the refresh moved nothing" {
+fn tied_letters() -> Letters {
   var letters = letters_of("ABCD", "")
-  letters.set_view("shown", (_, letter) => if letter == 'D' { 2 } else { 1 })
-  letters.refresh_view("shown", (_, letter) => if letter == 'D' { 20 } else { 10 })
+  letters.set_view("shown", only_d_differs)
+  letters
+}
+
+fn only_d_differs(_name: Text, letter: Char) -> Int? {
+  if letter == 'D' { 2 } else { 1 }
+}
+
+test "turning a view around leaves its ties in order" {
+  var letters = tied_letters()
+  expect letters.refresh_view("shown", only_d_differs, :descending).steps == [:moved(3, 0)]
+  expect letters.view("shown").items() == "DABC".char_list()
+
+  // The direction is ascending again unless it's given.
+  expect letters.refresh_view("shown", only_d_differs).steps == [:moved(0, 3)]
+}
+
+test "new keys in the same order take no steps, but later edits go by them" {
+  var letters = tied_letters()
+  report = letters.refresh_view("shown", (_, letter) => if letter == 'D' { 20 } else { 10 })
+  expect report.steps.is_empty()
   expect letters.push('E', (_, _) => 15) == [("shown", :inserted(3))]
+}
+
+// The letters that a report moves, in order. It has to have no other kind of step.
+fn moved_letters(report: Report, before: Str) -> List<Char> {
+  var screen = before.char_list()
+  report.steps.map(step => {
+    :moved(row, new_row) = step else panic("every step is a move")
+    letter = screen.remove(row)
+    screen.insert(new_row, letter)
+    letter
+  })
+}
+
+test "an item that ends where it began is moved, if that saves moves" {
+  var letters = letters_of("ABXCD", "ABXCD")
+  report = show(edit letters, "CDXAB")
+  moved = moved_letters(report, "ABXCD")
+  expect moved.size == 3 and moved.has('X') and report.follow_selection(2) == 2
+}
+
+test "a NaN stays last when its view is turned around, and isn't moved" {
+  keys = Map.of_pairs([('A', 0.0 / 0.0), ('B', 1.0), ('C', 2.0), ('D', 3.0)])
+  var letters = LiveList<Char, Text, F64>.new()
+  for letter in keys.keys() { letters.push(letter, (_, _) => none) }
+  letters.set_view("shown", (_, letter) => keys[letter])
+  expect letters.view("shown").items() == "BCDA".char_list()
+
+  report = letters.refresh_view("shown", (_, letter) => keys[letter], :descending)
+  expect letters.view("shown").items() == "DCBA".char_list()
+  moved = moved_letters(report, "BCDA")
+  expect moved.size == 2 and not moved.has('A')
+}
+
+test "a report stays the same after later edits" {
+  var letters = letters_of("ABCDEF", "ABCDE"), screen = "abcde".char_list()
+  report = show(edit letters, "CFDEA")
+  letters.remove(2)
+  letters.insert(0, 'G', (_, _) => -1)
+  _ = show(edit letters, "BG")
+  letters.remove_view("shown")
+  expect report.steps == [:removed(1, 1), :moved(0, 3), :inserted(1, 1)]
+  expect report.follow_selection(2) == 0 and report.follow_cursor(1) == 0
+  report.replay(edit screen, _ => 'f')
+  expect screen == "cfdea".char_list()
 }
 
 test "hiding everything leaves the source and the other views alone" {
@@ -117,6 +183,7 @@ test "hiding everything leaves the source and the other views alone" {
   for name in ["first", "second"] { words.set_view(name, (_, word) => word) }
   for _ in 0..3 { words.push("fig", (_, word) => word) }
   report = words.refresh_view("first", (_, _) => none)
+  expect report.steps == [:removed(0, 3)]
   for row in 0..3 {
     expect report.follow_selection(row) is none and report.follow_cursor(row) is none
   }
