@@ -1,6 +1,6 @@
 // The calls whose work test/growth.py counts, on a short list and on a long one.
 
-import liveviews { Change, LiveList }
+import liveviews { Change, LiveList, Report }
 import random
 
 const repeats = 500
@@ -116,4 +116,43 @@ pub fn screen_of(size: Int) -> List<Int> {
   var screen = List.filled(size, 0)
   screen.reserve(repeats)
   screen
+}
+
+// Each of these visits every item too, and reports many steps.
+pub type Refresh = hide_every_other | show_every_other | turn_around | shuffle
+
+pub fn refresh_once(edit numbers: Numbers, refresh: Refresh) -> Report {
+  match refresh {
+    :hide_every_other => numbers.refresh_view(:rising, (_, n) => if n % 2 == 0 { n } else { none })
+    :show_every_other => {
+      numbers.set_view(:rising, (_, n) => if n % 2 == 0 { n } else { none })
+      numbers.refresh_view(:rising, key_of)
+    }
+    :turn_around => numbers.refresh_view(:rising, key_of, :descending)
+    :shuffle => numbers.refresh_view(:rising, (_, n) => n * n * 7919 % 1_000_003)
+  }
+}
+
+// A report for a view of this many rows. It removes the middle half of them, and every other one
+// above those. It moves the rest, and inserts rows among them.
+pub fn mixed_report(size: Int) -> Report {
+  var numbers = Numbers.new()
+  for number in 0..2 * size { numbers.push(number, key_of) }
+  numbers.set_view(:rising, (_, n) => if n % 2 == 0 { n } else { none })
+  numbers.refresh_view(
+    :rising,
+    (_, n) => if n < size / 2 and n % 4 < 2 or n >= size * 3 / 2 { n } else { none },
+    :descending,
+  )
+}
+
+pub type Follow = follow_selection | follow_cursor
+
+pub fn follow_many(report: Report, size: Int, follow: Follow) {
+  for n in 0..repeats {
+    match follow {
+      :follow_selection => _ = report.follow_selection(n * size / repeats)
+      :follow_cursor => _ = report.follow_cursor(n * size / repeats)
+    }
+  }
 }

@@ -19,14 +19,25 @@ def count_work(size):
         "  repeat(edit numbers, each(Call.all))\n"
         "  replay_many(edit screen, each(Replay.all))\n"
         "  call_once(edit numbers, each(WholeListCall.all))\n"
+        "  _ = refresh_once(edit numbers, each(Refresh.all))\n"
+        f"var report = mixed_report({size}), screen = screen_of({size})\n"
+        f"  follow_many(report, {size}, each(Follow.all))\n"
+        "  report.replay(edit screen, row => row)\n"
     )
     command = ["stet", "eval", "bench/growth.stet", "--cost", "--json", "--for", "2m"]
     output = subprocess.run(command, input=lines, stdout=subprocess.PIPE, text=True, check=True)
-    results = json.loads(output.stdout)["lines"]
-    (setup,), calls, replays, whole_list_calls = (line["cases"] for line in results)
+    results = [line["cases"] for line in json.loads(output.stdout)["lines"]]
+    (list_setup,), calls, replays, whole_list_calls, refreshes = results[:5]
+    (report_setup,), follows, (replay_report,) = results[5:]
+    replay_report["choices"] = ["replay_report"]  # Its line has no `each` to name it.
 
-    work = {"building the list": setup["work"] / size}
-    for cases, divisor in (calls + replays, 1), (whole_list_calls, size):
+    work = {"building the list": list_setup["work"] / size}
+    for setup, cases, divisor in (
+        (list_setup, calls + replays, 1),
+        (list_setup, whole_list_calls + refreshes, size),
+        (report_setup, follows, 1),
+        (report_setup, [replay_report], size),
+    ):
         assert cases, output.stdout
         for case in cases:
             assert case["ending"] == "finished", case

@@ -5,3 +5,7 @@ set -e
 mkdir -p tmp
 stet build bench/main.stet -o tmp/large
 timeout 120 tmp/large 1000000
+
+# Refreshes a view of a million items, and fails if a reversal and its replay take ten seconds.
+stet build bench/refresh.stet -o tmp/large_refresh
+timeout 120 tmp/large_refresh 1000000
