@@ -38,6 +38,45 @@ fn main() {
 
 demo/main.stet is a longer example. To run it, use `stet build demo/main.stet -o tmp/demo && tmp/demo`.
 
+## A search box
+When a filter or a sort order changes, refresh the view. Its report lets the table keep the rows that still show, with their ticks and open editors, and find its cursor again.
+
+```stet
+import me/liveviews { LiveList }
+
+data Row { fruit: Text, is_ticked: Bool = false }
+type Table { fruits: LiveList<Text, Text, Text>, rows: List<Row> = [], cursor: Int? = none }
+
+// Call this whenever the text in the search box changes.
+fn Table.search(edit self, query: Str) {
+  report =
+    @fruits.refresh_view("found", (_, name) => if name.contains(query) { name } else { none })
+  view = @fruits.view("found")
+  report.replay(edit @rows, row => Row { fruit: view.get(row) else panic("the view has this row") })
+  if @cursor is some(row) { @cursor = report.follow_cursor(row) }
+  Console.print("{report.steps}")
+}
+
+fn main() {
+  var table = Table { fruits: LiveList.new() }
+  for name in ["pear", "fig", "apple", "plum", "kiwi", "lime"] {
+    table.fruits.push(name, (_, _) => none)
+  }
+
+  table.fruits.set_view("found", (_, _) => none)
+  table.search("")  // [inserted(0, 6)], which shows apple, fig, kiwi, lime, pear, plum
+  table.rows[4].is_ticked = true  // pear
+  table.cursor = 2  // kiwi
+
+  table.search("p")  // [removed(1, 3)], which leaves apple, pear, plum
+
+  // Pear has its tick, and the cursor.
+  Console.print("{table.rows[1].is_ticked} {table.cursor == 1}")
+}
+```
+
+The list keeps the keys and not the function, so give later edits a `key_of` that goes by the new search too.
+
 ## The calls
 A `LiveList<Item, Name, SortKey>` holds your items, and you name its views with any type that has `==`. A *position* is an index into the list, and a *row* is an index into a view. Both start at 0.
 
@@ -48,6 +87,7 @@ A `LiveList<Item, Name, SortKey>` holds your items, and you name its views with 
 | `remove(position)` | Returns the item and the changes. |
 | `size()`, `get(position)`, `items()` | Reads the list. |
 | `set_view(name, key_of, direction)` | Adds a view, or filters and sorts an existing one afresh. The direction is `:ascending` unless you say `:descending`. |
+| `refresh_view(name, key_of, direction)` | Filters and sorts an existing view afresh, as `set_view` does, and returns a Report. |
 | `remove_view(name)`, `has_view(name)` | Returns whether there was such a view. |
 | `view(name)` | Borrows a view, to read it. |
 
@@ -67,19 +107,43 @@ The changes are a list with a `(name, change)` for each view, in the order that 
 | `:moved(row, new_row)` | It was replaced, and is on another row. `new_row` is where it is after the move. |
 | `:unchanged` | It wasn't in this view, and still isn't. |
 
-- The list remembers the keys that `key_of` gave, and never asks again by itself. When a filter or a sort order changes, call `set_view`. That reports no changes, so copy the view again.
+| On a Report | What it does |
+|-|-|
+| `steps` | Lists what the refresh did to the view. |
+| `replay(edit copy, entry_for)` | Brings your own List up to date, whatever it holds for a row. An item that's still visible keeps its entry. `entry_for` is given the final number of each inserted row, from the top down. |
+| `follow_selection(old_row)` | Returns the item's new row, or none if it's now hidden. |
+| `follow_cursor(old_row)` | The same, but a hidden item gives way to the first one below it, in the old order, that's still visible, or else to the nearest one above it. It's none if no old item is still visible. |
+
+The steps come in this order, and each one's rows are counted after the steps before it. Neighboring rows always make one run. A report stays the same after later edits.
+
+| Step | What happened |
+|-|-|
+| `:removed(first_row, count)` | A run of items is now hidden. These go from the bottom up. |
+| `:moved(row, new_row)` | An item that's still visible went to another row. There are as few of these as can give the new order. |
+| `:inserted(first_row, count)` | A run of items was hidden, and now isn't. These go from the top down. |
+
+- The list remembers the keys that `key_of` gave, and never asks again by itself. When a filter or a sort order changes, call `refresh_view`. `set_view` is quicker, but reports no changes, so you'd have to copy the view again.
 - All of a list's views have one type of key. To sort one by a number and another by a text, use a tuple, as the demo does.
 - Items whose keys tie are in the list's order, even in a descending view. A key that is or contains a NaN goes last.
-- A lookup that's out of range returns none. An edit or a replay that's out of range panics, as it does on a List. So does `view` with an unknown name, and `set_view` with a name that contains a NaN, since no name would equal it.
+- A lookup that's out of range returns none. An edit or a replay that's out of range panics, as it does on a List. So do a report's `replay` on a copy that isn't the view's old length, `view` and `refresh_view` with an unknown name, and `set_view` with a name that contains a NaN, since no name would equal it.
 
 ## Speed
 For n items, a lookup takes O(log n) time. An edit takes that for each view, or O(log² n) where many keys tie. `set_view` and `items` take O(n log n). As with a List's `push`, an edit sometimes has to move the list to more room, so its time is an average. Finding a view by its name goes through the views one by one.
 
-`replay` takes time in proportion to the rows that it shifts in your copy. Those are the rows after an insertion or a removal, or between the two ends of a move.
+A change's `replay` takes time in proportion to the rows that it shifts in your copy. Those are the rows after an insertion or a removal, or between the two ends of a move.
 
 With a million items and two views, bench/main.stet measured 5 to 10 µs for an edit at a random position, 3 µs to translate a row there and back, and 0.6 s to sort a new view. It used about 210 MB. Each view needs 32 bytes and room for a key for every item, even a hidden one.
 
-A removed item's room is kept for the next, and is never given back. So a view's memory, and some of `set_view`'s time, go by the most items that the list has ever held. With one item left of a million, `set_view` took about 15 ms. To get the room back, make a new list.
+`refresh_view` takes O(n log n) time and a report's `replay` O(n), however many rows move. `follow_selection` takes O(1), and `follow_cursor` O(log n). With a million items, bench/refresh.stet measured 0.2 µs for `follow_cursor`, and these times:
+
+| The refresh | Steps | `refresh_view` | `replay` |
+|-|-:|-:|-:|
+| Changes nothing | 0 | 1.0 s | 11 ms |
+| Hides a random half, or shows it again | 250,075 | 0.7 s | 11 to 15 ms |
+| Turns the view around | 999,999 | 2.1 to 2.6 s | 11 ms |
+| Sorts it by unrelated keys | 998,010 | 5 s | 16 ms |
+
+A removed item's room is kept for the next, and is never given back. So a view's memory, and some of the time of `set_view` and `refresh_view`, go by the most items that the list has ever held. With one item left of a million, `set_view` took about 15 ms. To get the room back, make a new list.
 
 ## What's proved
 - After any edits, a view shows exactly the items that you gave a key there, each once, in the order of a stable sort. For Int keys, that's also proved to be what the standard library's filter and stable sort give.
@@ -104,5 +168,6 @@ Where the proofs stop:
 - An edit or a replay that's out of range panics, and so do `view` with an unknown name and `set_view` with a NaN in its name. That's checked at run time, on every call, and tests/panics.tests tries each.
 - `key_of` is called once for each view, in order.
 - Items that can't be copied or compared.
+- `refresh_view` and its report.
 
 tests/model.tests also compares the calls with a plain List that's filtered and sorted from scratch after each step, with up to seventy views.
