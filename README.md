@@ -140,8 +140,8 @@ With a million items and two views, bench/main.stet measured 5 to 10 µs for an 
 |-|-:|-:|-:|
 | Changes nothing | 0 | 1.0 s | 11 ms |
 | Hides a random half, or shows it again | 250,075 | 0.7 s | 11 to 15 ms |
-| Turns the view around | 999,999 | 2.1 to 2.6 s | 11 ms |
-| Sorts it by unrelated keys | 998,010 | 5 s | 16 ms |
+| Turns the view around | 999,999 | 1.1 to 1.6 s | 11 to 13 ms |
+| Sorts it by unrelated keys | 998,010 | 2.4 s | 16 ms |
 
 A removed item's room is kept for the next, and is never given back. So a view's memory, and some of the time of `set_view` and `refresh_view`, go by the most items that the list has ever held. With one item left of a million, `set_view` took about 15 ms. To get the room back, make a new list.
 

@@ -24,7 +24,8 @@ pub fn between(before: CountedTree, after: CountedTree) -> Report {
     survivors.push(old_row)
   }
 
-  steps = removals(new_rows) + moves(new_rows.filter_map(row => row)) + insertions(old_rows)
+  steps =
+    removals(new_rows) + moves(survivors, old_rows.filter_map(row => row)) + insertions(old_rows)
   Report { steps, new_rows, old_rows, survivors }
 }
 

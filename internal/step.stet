@@ -1,7 +1,7 @@
 // The steps that take a view's old rows to its new ones.
 
-import ./counted_tree { CountedTree }
 import ./rise { longest_rise }
+import ./tally { Tally }
 
 // Each step's rows are counted after the steps before it.
 pub type Step =
@@ -22,30 +22,32 @@ pub fn removals(new_rows: [Size?]) -> List<Step> {
   steps
 }
 
-// Sorts some different numbers in as few moves as can be. The numbers are the new rows of the items
-// that stay visible, in their old order.
-pub fn moves(numbers: [Size]) -> List<Step> {
-  // The numbers that aren't moved have to be in order already, so the most that can stay is these.
-  staying = longest_rise(numbers)
-  if staying.size == numbers.size { return [] }
+// Reorders the items that stay visible, in as few moves as can be. Both lists have those items' old
+// rows, so the first is ascending, and the second is in the new order.
+pub fn moves(before: [Size], after: [Size]) -> List<Step> {
+  // The items that aren't moved have to be in order already, so the most that can stay is these.
+  staying = longest_rise(after)
+  if staying.size == after.size { return [] }
 
-  // The moves are made on a tree, since each would shift a List's rows.
-  var order = CountedTree.new()
-  for row, number in numbers { order.insert(row, number) }
+  // Making the moves on a List would shift its rows each time, so the items are only counted. Slot
+  // 0 is the top of the view, and each item starts in the slot after its old row's number.
+  var tally = Tally.new(before[before.size - 1] + 2)
+  for old_row in before { tally.add(old_row + 1, 1) }
 
-  // The others are moved from the least up, each to just after the number that it has to follow.
-  sorted = numbers.sorted()
-  var steps = List<Step>(), passed = 0
-  for at, number in sorted {
-    if passed < staying.size and staying[passed] == number {
+  // In the new order, each item that moves goes to the end of the slot of the last that stayed.
+  var steps = List<Step>(), passed = 0, target = 0
+  for old_row in after {
+    slot = old_row + 1
+    if passed < staying.size and staying[passed] == old_row {
       passed += 1
+      target = slot
       continue
     }
 
-    row = order.position_of(number)
-    order.remove(number)
-    new_row = if at == 0 { 0 } else { order.position_of(sorted[at - 1]) + 1 }
-    order.insert(new_row, number)
+    row = tally.total_before(slot)
+    tally.add(slot, -1)
+    new_row = tally.total_before(target + 1)
+    tally.add(target, 1)
     steps.push(:moved(row, new_row))
   }
 
