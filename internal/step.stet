@@ -36,9 +36,9 @@ pub fn moves(before: [Size], after: [Size]) -> List<Step> {
 
   // In the new order, each item that moves goes to the end of the slot of the last that stayed.
   var steps = List<Step>(), passed = 0, target = 0
-  for old_row in after {
+  for at, old_row in after {
     slot = old_row + 1
-    if passed < staying.size and staying[passed] == old_row {
+    if passed < staying.size and staying[passed] == at {
       passed += 1
       target = slot
       continue
