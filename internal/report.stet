@@ -1,7 +1,10 @@
 // What a new filter or sort does to one view.
 
 import ./counted_tree { CountedTree }
-import ./step { Step, insertions, moves, removals }
+import ./step {
+  Step, are_well_formed, insertions, is_distinct, moves, removals, survivors_from, tags_of,
+  takes_moves, turns, turns_join,
+}
 
 pub type Report {
   pub readonly steps: List<Step>,  // The removals, then the moves, and then the insertions.
@@ -9,24 +12,71 @@ pub type Report {
   old_rows: List<Size?>,  // For each new row, its item's old row, or none if it was hidden.
   survivors: List<Size>,  // The old rows whose items are still visible, from the top down.
 }
+  claim are_inverses(@new_rows, @old_rows) and @survivors == survivors_from(@new_rows, 0)
+
+  // The steps bring each old row that survives to its new row, and insert only the other new rows.
+  // No step can bring back a row that was removed.
+  claim turns(@steps, range_list(0, @new_rows.size), tags_of(@old_rows))
+  claim are_well_formed(@steps)
+  claim takes_moves(
+    @survivors,
+    @old_rows.filter_map(row => row),
+    @steps.count(step => step is :moved(_, _)),
+  )
 
 // Compares the ids that a view showed with those that it shows now.
 pub fn between(before: CountedTree, after: CountedTree) -> Report {
+  claim result.old_size() == before.ids().size and result.new_size() == after.ids().size
+  claim every old_row, id in before.ids() { result.new_row(old_row) == row_in(after, id) }
+  claim every new_row, id in after.ids() { result.old_row(new_row) == row_in(before, id) }
+
   new_rows = List<Size?>.filled_by(before.size(), old_row => {
     id = before.id_at(old_row)
     if after.has(id) { after.position_of(id) } else { none }
   })
 
   var old_rows = List<Size?>.filled(after.size(), none), survivors = List<Size>()
+  prove every old_row, id in before.ids() { new_rows[old_row] == row_in(after, id) }
   for old_row, new_row in new_rows {
+    invariant survivors + survivors_from(new_rows, old_row) == survivors_from(new_rows, 0)
+    invariant old_rows.size == after.ids().size
+    invariant every row, id in after.ids() {
+      old_rows[row]
+        == if before.contains(id) and before.rank(id) < old_row { before.rank(id) } else { none }
+    }
+
     row = new_row else continue
     old_rows[row] = old_row
     survivors.push(old_row)
   }
 
-  steps =
-    removals(new_rows) + moves(survivors, old_rows.filter_map(row => row)) + insertions(old_rows)
-  Report { steps, new_rows, old_rows, survivors }
+  prove are_inverses(new_rows, old_rows)
+  Report { steps: steps_between(new_rows, old_rows, survivors), new_rows, old_rows, survivors }
+}
+
+fn steps_between(new_rows: [Size?], old_rows: [Size?], survivors: [Size]) -> List<Step> {
+  proved require are_inverses(new_rows, old_rows), survivors == survivors_from(new_rows, 0)
+  claim turns(result, range_list(0, new_rows.size), tags_of(old_rows)) and are_well_formed(result)
+  claim takes_moves(
+    survivors,
+    old_rows.filter_map(row => row),
+    result.count(step => step is :moved(_, _)),
+  )
+
+  reordered = old_rows.filter_map(row => row)
+  proof survivors_are_reordered(new_rows, old_rows)
+  (first, second, third) =
+    (removals(new_rows), moves(survivors, reordered, new_rows.size), insertions(old_rows))
+  proof turns_join(first, second, range_list(0, new_rows.size), survivors, reordered)
+  proof turns_join(
+    first + second,
+    third,
+    range_list(0, new_rows.size),
+    reordered,
+    tags_of(old_rows),
+  )
+  prove (first + second + third).count(step => step is :moved(_, _)) == second.size
+  first + second + third
 }
 
 // Brings a copy of the view up to date, whatever it holds for a row. An item that's still visible
@@ -34,6 +84,13 @@ pub fn between(before: CountedTree, after: CountedTree) -> Report {
 // changes.
 pub fn Report.replay<T: Owned>(self, edit rows: List<T>, entry_for: fn(Int) -> T) {
   require rows.size == @new_rows.size
+  claim rows.size == @new_size()
+  claim every row, entry in rows {
+    identical(
+      entry,
+      if @old_row(row) is some(old_row) { (old rows)[old_row] } else { entry_for(row) },
+    )
+  }
 
   // Each entry goes straight to its new row. Making the steps would shift the others every time.
   var entries = List<T?>.filled_by(@old_rows.size, row => {
@@ -41,17 +98,33 @@ pub fn Report.replay<T: Owned>(self, edit rows: List<T>, entry_for: fn(Int) -> T
   })
 
   for old_row, entry in take rows.take() {
+    invariant entries.size == @old_rows.size
+    invariant every row, held in entries {
+      if @old_rows[row] is some(origin) {
+        if origin < old_row { identical(held, some((old rows)[origin])) }
+      } else {
+        identical(held, some(entry_for(row)))
+      }
+    }
+
     if @new_rows[old_row] is some(row) { entries[row] = some(entry) }
   }
 
   rows.reserve(entries.size)
-  for entry in take entries {
+  spec placed = entries
+  for row, entry in take entries {
+    invariant rows.size == row
+      and every done in 0..row { identical(some(rows[done]), placed[done]) }
+
     rows.push(entry else panic("a row is either inserted or kept"))
   }
 }
 
 // Returns the new row of an old row's item, or none if it's now hidden or the row is out of range.
 pub fn Report.follow_selection(self, old_row: Int) -> Int? {
+  claim result == @new_row(old_row)
+  claim never panics
+
   if not 0 <= old_row < @new_rows.size { return none }
   @new_rows[old_row]
 }
@@ -59,7 +132,82 @@ pub fn Report.follow_selection(self, old_row: Int) -> Int? {
 // Like follow_selection, but a hidden item gives way to the first one below it, in the old order,
 // that's still visible, or else to the nearest one above it.
 pub fn Report.follow_cursor(self, old_row: Int) -> Int? {
+  claim (result is not none)
+    == (0 <= old_row < @old_size() and any row in 0..@old_size() { @new_row(row) is not none })
+  claim every row in 0..@old_size() {
+    if 0 <= old_row < @old_size() and @new_row(row) is not none {
+      is_next = old_row <= row and @hides(old_row, row)
+      is_last = row < old_row and @hides(row + 1, @old_size())
+      if is_next or is_last { result == @new_row(row) }
+    }
+  }
+
+  claim never panics
+
   if not 0 <= old_row < @new_rows.size or @survivors.is_empty() { return none }
   above = @survivors.partition_point(survivor => survivor < old_row)
   @new_rows[@survivors[if above < @survivors.size { above } else { above - 1 }]]
+}
+
+// The claims above are written in terms of these definitions, which are never compiled.
+
+pub spec fn Report.old_size(self) -> Int { @new_rows.size }
+
+pub spec fn Report.new_size(self) -> Int { @old_rows.size }
+
+pub spec fn Report.new_row(self, old_row: Int) -> Int? {
+  if 0 <= old_row < @new_rows.size { @new_rows[old_row] } else { none }
+}
+
+pub spec fn Report.old_row(self, new_row: Int) -> Int? {
+  if 0 <= new_row < @old_rows.size { @old_rows[new_row] } else { none }
+}
+
+// Whether all the old rows from `first` up to `end` are now hidden.
+pub spec fn Report.hides(self, first: Int, end: Int) -> Bool {
+  every row in first..end { @new_row(row) is none }
+}
+
+pub spec fn row_in(order: CountedTree, id: Int) -> Int? {
+  if order.contains(id) { order.rank(id) } else { none }
+}
+
+spec fn are_inverses(new_rows: [Size?], old_rows: [Size?]) -> Bool {
+  leads_back(new_rows, old_rows) and leads_back(old_rows, new_rows)
+}
+
+spec fn leads_back(there: [Size?], back: [Size?]) -> Bool {
+  every row, other in there {
+    if other is some(at) { at < back.size and back[at] == row }
+  }
+}
+
+proof fn survivors_are_reordered(new_rows: [Size?], old_rows: [Size?]) {
+  spec survivors = survivors_from(new_rows, 0)
+  spec reordered = old_rows.filter_map(row => row)
+
+  require are_inverses(new_rows, old_rows)
+
+  claim is_distinct(reordered) and survivors.size == reordered.size
+  claim every old_row in reordered { survivors.has(old_row) }
+
+  survivors_differ(new_rows, old_rows, old_rows.size)
+  prove every old_row in reordered { survivors.has(old_row) }
+  prove every old_row in survivors { reordered.has(old_row) } by {
+    if new_rows[old_row] is some(row) { prove old_rows[row] == old_row }
+  }
+
+  pigeonhole(survivors, row => row, reordered)
+  pigeonhole(reordered, row => row, survivors)
+}
+
+proof fn survivors_differ(new_rows: [Size?], old_rows: [Size?], end: Int) {
+  require are_inverses(new_rows, old_rows), 0 <= end <= old_rows.size
+  decreases end
+  claim is_distinct(old_rows[..end].filter_map(row => row))
+  claim every old_row in old_rows[..end].filter_map(row => row) {
+    old_row < new_rows.size and new_rows[old_row] is some(row) and row < end
+  }
+
+  if end > 0 { survivors_differ(new_rows, old_rows, end - 1) }
 }

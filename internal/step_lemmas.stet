@@ -1,0 +1,103 @@
+// The lemmas about steps, and what a tally's totals mean while the moves are numbered. None of it
+// is compiled.
+
+part of step
+
+// No slot has a negative count, and the totals are rows in a list of this size.
+spec fn never_falls(tally: Tally, size: Int) -> Bool {
+  (every slot in 0..=tally.slots() { 0 <= tally.before(slot) <= size })
+    and every b in 0..=tally.slots() {
+      every a in 0..b { tally.before(a) <= tally.before(b) }
+    }
+}
+
+spec fn is_first_in_slot(tally: Tally, tags: [Int], old_row: Int) -> Bool {
+  row = tally.before(old_row + 1)
+  0 <= old_row < tally.slots() - 1
+    and row < tally.before(old_row + 2)
+    and 0 <= row < tags.size
+    and tags[row] == old_row
+}
+
+proof fn ascending_rows_are_all(rows: [Int]) {
+  require is_ascending(rows), every row in rows { 0 <= row < rows.size }
+  claim every at, row in rows { row == at }
+
+  prove every at, row in rows { row == at } by {
+    rows_spread_out(rows, 0, at)
+    rows_spread_out(rows, at, rows.size - 1)
+  }
+}
+
+proof fn rows_spread_out(rows: [Int], first: Int, last: Int) {
+  require is_ascending(rows), 0 <= first <= last < rows.size
+  decreases last - first
+  claim rows[last] - rows[first] >= last - first
+
+  if first < last { rows_spread_out(rows, first, last - 1) }
+}
+
+pub proof fn turns_join(first: [Step], second: [Step], start: [Int], middle: [Int], end: [Int]) {
+  require turns(first, start, middle), turns(second, middle, end)
+  decreases second.size
+  claim turns(first + second, start, end)
+
+  if second.size > 0 and after_steps(middle, second[..second.size - 1]) is some(tags) {
+    turns_join(first, second[..second.size - 1], start, middle, tags)
+    prove (first + second)[..first.size + second.size - 1] == first + second[..second.size - 1]
+  }
+}
+
+// An ascending list needs a pile for each number, and a move saves one pile at most.
+proof fn piles_need_moves(before: [Int], after: [Int], count: Int) {
+  require is_ascending(before), count >= 0, any piles: List<Int> { is_dealt(after, piles, count) }
+  claim takes_moves(before, after, before.size - count)
+
+  prove every steps: List<Step> {
+    every piles: List<Int> {
+      if steps.all(step => step is :moved(_, _))
+          and turns(steps, before, after)
+          and is_dealt(after, piles, count) {
+        steps.size >= before.size - count
+      }
+    }
+  } by {
+    undo_moves(before, steps, after, piles, count)
+  }
+}
+
+// Undoing a move can spoil only the moved number's pile, so that number gets a new one.
+proof fn undo_moves(before: [Int], steps: [Step], after: [Int], piles: [Int], count: Int) {
+  require is_ascending(before), steps.all(step => step is :moved(_, _))
+  require turns(steps, before, after), is_dealt(after, piles, count), count >= 0
+  decreases steps.size
+  claim steps.size >= before.size - count
+
+  earlier = steps[..max(steps.size - 1, 0)]
+  if steps.last() is some(:moved(row, new_row)) and after_steps(before, earlier) is some(tags) {
+    undo_moves(before, earlier, tags, with_inserted(piles.without(new_row), row, count), count + 1)
+  } else {
+    pigeonhole_in_range(piles, pile => pile, 0, count)
+  }
+}
+
+// A move to the same row could be left out, and then there would be fewer.
+proof fn no_move_is_idle(steps: List<Step>, before: [Int], after: [Int]) {
+  require steps.all(step => step is :moved(_, _)), turns(steps, before, after)
+  require takes_moves(before, after, steps.size)
+  claim every at, step in steps { step.does_something() } by {
+    if not step.does_something() { idle_move_is_spare(before, steps, at) }
+  }
+}
+
+proof fn idle_move_is_spare(start: [Int], steps: [Step], at: Int) {
+  require 0 <= at < steps.size, steps[at] is :moved(row, new_row) and row == new_row
+  require after_steps(start, steps) is not none
+  decreases steps.size
+  claim after_steps(start, steps.without(at)) == after_steps(start, steps)
+
+  if at < steps.size - 1 {
+    idle_move_is_spare(start, steps[..steps.size - 1], at)
+    prove steps.without(at)[..steps.size - 2] == steps[..steps.size - 1].without(at)
+  }
+}
