@@ -259,6 +259,27 @@ pub fn LiveList.refresh_view(
   key_of: fn(Name, Item) -> SortKey?,
   direction: Direction = :ascending,
 ) -> ignorable Report {
+  claim identical(@contents(), (old self).contents())
+  claim identical(@names(), (old self).names()) and @has_view(name)
+  claim every index in 0..@names().size {
+    if index == @index_of(name) {
+      // Written with `map`, this can't be proved for a key_of that might panic, as an index can.
+      @view_at(index).direction() == direction and every position, key in @view_at(index).keys() {
+        identical(key, key_of(name, @contents()[position]))
+      }
+    } else {
+      identical(@view_at(index), (old self).view_at(index))
+    }
+  }
+
+  // A position says which item a row shows, since the source hasn't changed.
+  claim @index_of(name) is some(index)
+      and result.describes((old self).view_at(index).positions(), @view_at(index).positions()) by {
+    if @index_of(name) is some(index) {
+      positions_follow_ids((old self).view_at(index), @view_at(index), result)
+    }
+  }
+
   index = @find_view(name) else panic("the list has no view with this name")
   rows = Rows.new(@source.order, direction, id => key_of(name, @source.item(id)))
   before = replace(edit @views[index].rows, rows)

@@ -2,7 +2,7 @@
 // that share nothing with its own definition of the order.
 
 import ./internal/counted_tree { max_height }
-import ./liveviews { Direction, LiveList, View }
+import ./liveviews { Direction, LiveList, Report, View }
 
 // A view shows the positions that std's filter and stable sort give for the same keys.
 pub fn filter_then_sort(view: View<Int, Int>, keys: [Int?], is_descending: Bool) -> List<Int> {
@@ -47,6 +47,46 @@ pub proof fn row_leads_to_its_item(list: LiveList<Int, Int, Int>, name: Int, row
     and view.row_of(position) == row
 }
 
+// A selection never jumps to some other item, and is lost exactly when its own is hidden.
+pub fn selection_after_refresh(
+  edit list: LiveList<Int, Int, Int>,
+  name: Int,
+  key_of: fn(Int, Int) -> Int?,
+  direction: Direction,
+  row: Int,
+) -> Int? {
+  claim if (old list).view(name).position_of(row) is some(position) {
+    if key_of(name, list.contents()[position]) is none {
+      result is none
+    } else {
+      result is some(new_row) and list.view(name).position_of(new_row) == position
+    }
+  }
+
+  list.refresh_view(name, key_of, direction).follow_selection(row)
+}
+
+// A copy of a view never goes stale, as long as each refresh is replayed on it.
+pub fn copy_after_refresh(
+  edit list: LiveList<Text, Int, Int>,
+  name: Int,
+  key_of: fn(Int, Text) -> Int?,
+  direction: Direction,
+) -> List<Text> {
+  claim result == list.view(name).contents()
+
+  var screen = list.view(name).items()
+  report = list.refresh_view(name, key_of, direction)
+  shown = list.view(name).items()
+  report.replay(edit screen, row => shown[row])
+  screen
+}
+
+// Nothing calls this, so its entry_for stands for any function at all.
+pub fn with_any_entries(report: Report, edit screen: List<Int>, entry_for: fn(Int) -> Int) {
+  report.replay(edit screen, entry_for)
+}
+
 // A walk up or down a tree is limited by max_height, so that has to be small.
 pub proof fn a_million_items_take_few_steps() { claim max_height(1_000_000) <= 45 }
 
@@ -56,6 +96,7 @@ pub type Step<Item: Owned, Name: Owned> =
   | update(Int, Item)
   | remove(Int)
   | set_view(Name, Direction)
+  | refresh_view(Name, Direction)
   | remove_view(Name)
 
 // A generic function is only proved for the types and closures that its callers give it. Nothing
@@ -124,6 +165,7 @@ fn take_step<Item: Copy + Owned, Name: Equal + Copy + Owned, SortKey: Ordered + 
     :update(position, item) => list.update(position, item, key_of)
     :remove(position) => list.remove(position)
     :set_view(name, direction) => list.set_view(name, key_of, direction)
+    :refresh_view(name, direction) => list.refresh_view(name, key_of, direction)
     :remove_view(name) => list.remove_view(name)
   }
 }

@@ -26,9 +26,7 @@ pub type Report {
 
 // Compares the ids that a view showed with those that it shows now.
 pub fn between(before: CountedTree, after: CountedTree) -> Report {
-  claim result.old_size() == before.ids().size and result.new_size() == after.ids().size
-  claim every old_row, id in before.ids() { result.new_row(old_row) == row_in(after, id) }
-  claim every new_row, id in after.ids() { result.old_row(new_row) == row_in(before, id) }
+  claim result.describes(before.ids(), after.ids())
 
   new_rows = List<Size?>.filled_by(before.size(), old_row => {
     id = before.id_at(old_row)
@@ -163,12 +161,21 @@ pub spec fn Report.old_row(self, new_row: Int) -> Int? {
   if 0 <= new_row < @old_rows.size { @old_rows[new_row] } else { none }
 }
 
+// Whether this is the truth about a view that showed these items and now shows those, given a
+// different number for each item.
+pub spec fn Report.describes(self, before: [Int], after: [Int]) -> Bool {
+  @old_size() == before.size
+    and @new_size() == after.size
+    and (every row, item in before { @new_row(row) == after.find(item) })
+    and every row, item in after { @old_row(row) == before.find(item) }
+}
+
 // Whether all the old rows from `first` up to `end` are now hidden.
 pub spec fn Report.hides(self, first: Int, end: Int) -> Bool {
   every row in first..end { @new_row(row) is none }
 }
 
-pub spec fn row_in(order: CountedTree, id: Int) -> Int? {
+spec fn row_in(order: CountedTree, id: Int) -> Int? {
   if order.contains(id) { order.rank(id) } else { none }
 }
 

@@ -55,3 +55,26 @@ proof fn items_follow_ids<Item: Owned, SortKey: Ordered + Owned>(
   rows_show_their_ids(after)
   cases change
 }
+
+// A report that's right for a view's ids is right for their positions too.
+proof fn positions_follow_ids<Item: Owned, SortKey: Ordered + Owned>(
+  before: View<Item, SortKey>,
+  after: View<Item, SortKey>,
+  refreshed: Report,
+) {
+  require identical(before.source, after.source)
+  require refreshed.describes(before.rows.order.ids(), after.rows.order.ids())
+  claim refreshed.describes(before.positions(), after.positions())
+
+  prove every row, id in before.rows.order.ids() {
+    refreshed.new_row(row) == after.positions().find(before.positions()[row])
+  } by {
+    row_is_found(after, id)
+  }
+
+  prove every row, id in after.rows.order.ids() {
+    refreshed.old_row(row) == before.positions().find(after.positions()[row])
+  } by {
+    row_is_found(before, id)
+  }
+}
