@@ -36,7 +36,6 @@ pub fn between(before: CountedTree, after: CountedTree) -> Report {
   var old_rows = List<Size?>.filled(after.size(), none), survivors = List<Size>()
   prove every old_row, id in before.ids() { new_rows[old_row] == row_in(after, id) }
   for old_row, new_row in new_rows {
-    invariant survivors + survivors_from(new_rows, old_row) == survivors_from(new_rows, 0)
     invariant old_rows.size == after.ids().size
     invariant every row, id in after.ids() {
       old_rows[row]
@@ -199,10 +198,6 @@ proof fn survivors_are_reordered(new_rows: [Size?], old_rows: [Size?]) {
   claim every old_row in reordered { survivors.has(old_row) }
 
   survivors_differ(new_rows, old_rows, old_rows.size)
-  prove every old_row in reordered { survivors.has(old_row) }
-  prove every old_row in survivors { reordered.has(old_row) } by {
-    if new_rows[old_row] is some(row) { prove old_rows[row] == old_row }
-  }
 
   pigeonhole(survivors, row => row, reordered)
   pigeonhole(reordered, row => row, survivors)

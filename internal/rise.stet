@@ -17,6 +17,8 @@ pub fn longest_rise(numbers: [Size]) -> List<Size> {
   for index, number in numbers {
     invariant previous.size == index and piles.size == index and ends.size <= index
     invariant every pile, end in ends { end < index and piles[end] == pile }
+
+    // The ends rise too, which is what lets a binary search find a number's place among them.
     invariant every j in 0..ends.size {
       every i in 0..j { numbers[ends[i]] < numbers[ends[j]] }
     }
@@ -55,6 +57,7 @@ pub fn longest_rise(numbers: [Size]) -> List<Size> {
     link = previous[index]
   }
 
+  // There are only as many piles as this rise has numbers, so no rise is longer.
   prove is_dealt(numbers, piles, rise.size)
   rise
 }

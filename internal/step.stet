@@ -22,13 +22,11 @@ pub fn removals(new_rows: [Size?]) -> List<Step> {
 
   var steps = List<Step>(), end = new_rows.size
   while end > 0 {
-    invariant -1 <= end <= new_rows.size
     invariant turns(
       steps,
       range_list(0, new_rows.size),
       range_list(0, max(end, 0)) + survivors_from(new_rows, max(end, 0)),
     )
-    invariant steps.all(step => step is :removed(_, _)) and are_well_formed(steps)
     invariant if steps.last() is some(:removed(lower, _)) { end < lower }
     decreases end + 1
 
@@ -42,11 +40,6 @@ pub fn removals(new_rows: [Size?]) -> List<Step> {
     }
 
     if first < end { steps.push(:removed(first, end - first)) }
-    prove turns(
-      steps,
-      range_list(0, new_rows.size),
-      range_list(0, first) + survivors_from(new_rows, first),
-    )
     end = first - 1
   }
 
@@ -76,10 +69,6 @@ pub fn moves(before: [Size], after: [Size], old_size: Size) -> List<Step> {
         and tally.before(before[earlier] + 2) == earlier + 1
     }
 
-    invariant every slot in 0..=tally.slots() {
-      if row == 0 or slot > before[row - 1] + 1 { tally.before(slot) == row }
-    }
-
     tally.add(old_row + 1, 1)
   }
 
@@ -90,7 +79,6 @@ pub fn moves(before: [Size], after: [Size], old_size: Size) -> List<Step> {
   for at, old_row in after {
     invariant tally.slots() == old_size + 1 and never_falls(tally, tags.size)
     invariant turns(steps, before, tags) and tags.size == after.size
-    invariant steps.all(step => step is :moved(_, _))
     invariant 0 <= passed <= staying.size and steps.size + passed == at
     invariant passed == staying.size or at <= staying[passed]
     invariant if passed == 0 {
@@ -101,7 +89,7 @@ pub fn moves(before: [Size], after: [Size], old_size: Size) -> List<Step> {
 
     invariant 0 <= target <= old_size
 
-    // An item that's not done yet is alone in its slot.
+    // An item that's not done yet is the first in its slot.
     invariant every later in at..after.size { is_first_in_slot(tally, tags, after[later]) }
 
     // Those that are done are in order, and none is past the target.
@@ -127,8 +115,10 @@ pub fn moves(before: [Size], after: [Size], old_size: Size) -> List<Step> {
     spec placed = placed.map(other => other - Int(other > row)) + [new_row]
   }
 
+  // Every item is done, and their rows ascend, so each is on its own new row.
   proof ascending_rows_are_all(placed)
   prove tags == after
+
   proof piles_need_moves(before, after, staying.size)
   proof no_move_is_idle(steps, before, after)
   steps
@@ -156,7 +146,6 @@ pub fn insertions(old_rows: [Size?]) -> List<Step> {
 
     var end = first
     while end < old_rows.size and old_rows[end] is none {
-      invariant first <= end <= old_rows.size and every row in first..end { old_rows[row] is none }
       invariant old_rows[end..].filter_map(row => row) == old_rows[first..].filter_map(row => row)
       decreases old_rows.size - end
 
@@ -164,7 +153,6 @@ pub fn insertions(old_rows: [Size?]) -> List<Step> {
     }
 
     if first < end { steps.push(:inserted(first, end - first)) }
-    prove turns(steps, start, tags_of(old_rows)[..end] + old_rows[end..].filter_map(row => row))
     first = end + 1
   }
 

@@ -23,10 +23,7 @@ proof fn ascending_rows_are_all(rows: [Int]) {
   require is_ascending(rows), every row in rows { 0 <= row < rows.size }
   claim every at, row in rows { row == at }
 
-  prove every at, row in rows { row == at } by {
-    rows_spread_out(rows, 0, at)
-    rows_spread_out(rows, at, rows.size - 1)
-  }
+  prove every at, row in rows { row == at } by { rows_spread_out(rows, 0, at) }
 }
 
 proof fn rows_spread_out(rows: [Int], first: Int, last: Int) {
@@ -44,7 +41,6 @@ pub proof fn turns_join(first: [Step], second: [Step], start: [Int], middle: [In
 
   if second.size > 0 and after_steps(middle, second[..second.size - 1]) is some(tags) {
     turns_join(first, second[..second.size - 1], start, middle, tags)
-    prove (first + second)[..first.size + second.size - 1] == first + second[..second.size - 1]
   }
 }
 
@@ -96,8 +92,5 @@ proof fn idle_move_is_spare(start: [Int], steps: [Step], at: Int) {
   decreases steps.size
   claim after_steps(start, steps.without(at)) == after_steps(start, steps)
 
-  if at < steps.size - 1 {
-    idle_move_is_spare(start, steps[..steps.size - 1], at)
-    prove steps.without(at)[..steps.size - 2] == steps[..steps.size - 1].without(at)
-  }
+  if at < steps.size - 1 { idle_move_is_spare(start, steps[..steps.size - 1], at) }
 }

@@ -14,12 +14,6 @@ pub fn Tally.new(slots: Size) -> Tally {
 
   var levels = [List.filled(slots + 1, 0)].list()
   while levels[levels.size - 1].size > 1 {
-    invariant levels.size > 0 and levels[0].size == slots + 1 and levels[levels.size - 1].size >= 1
-    invariant every n in 1..levels.size { levels[n].size == (levels[n - 1].size + 1) / 2 }
-    invariant every level in levels {
-      every count in level { count == 0 }
-    }
-
     decreases levels[levels.size - 1].size
 
     levels.push(List.filled((levels[levels.size - 1].size + 1) / 2, 0))
@@ -47,9 +41,7 @@ pub fn Tally.total_before(self, slot: Int) -> Int {
 
   // The next level covers the whole pairs before the slot, which leaves one count at most.
   var total = 0, at = slot
-  for n, level in @levels {
-    invariant at >= 0 and total + sum_before(@levels[n..], at) == @before(slot)
-
+  for level in @levels {
     if at % 2 == 1 { total += level[at - 1] }
     at /= 2
   }
