@@ -120,7 +120,7 @@ pub fn moves(before: [Size], after: [Size], old_size: Size) -> List<Step> {
   prove tags == after
 
   proof piles_need_moves(before, after, staying.size)
-  proof no_move_is_idle(steps, before, after)
+  proof no_move_is_idle(before, steps, after, staying.size)
   steps
 }
 

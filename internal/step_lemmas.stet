@@ -77,12 +77,23 @@ proof fn undo_moves(before: [Int], steps: [Step], after: [Int], piles: [Int], co
   }
 }
 
-// A move to the same row could be left out, and then there would be fewer.
-proof fn no_move_is_idle(steps: List<Step>, before: [Int], after: [Int]) {
+// A move to the same row could be left out, and then there would be fewer than the piles need.
+// Arguing from takes_moves instead takes a search so long that an importer's prover gives it up.
+proof fn no_move_is_idle(before: [Int], steps: [Step], after: [Int], count: Int) {
+  require is_ascending(before), count >= 0, any piles: List<Int> { is_dealt(after, piles, count) }
   require steps.all(step => step is :moved(_, _)), turns(steps, before, after)
-  require takes_moves(before, after, steps.size)
-  claim every at, step in steps { step.does_something() } by {
-    if not step.does_something() { idle_move_is_spare(before, steps, at) }
+  require steps.size == before.size - count
+  claim every step in steps { step.does_something() }
+
+  prove every at, step in steps {
+    every piles: List<Int> {
+      if is_dealt(after, piles, count) { step.does_something() }
+    }
+  } by {
+    if step is :moved(row, new_row) and row == new_row {
+      idle_move_is_spare(before, steps, at)
+      undo_moves(before, steps.without(at), after, piles, count)
+    }
   }
 }
 
