@@ -174,5 +174,6 @@ Where the proofs stop:
 - An edit or a replay that's out of range panics, and so do a report's `replay` on a copy of the wrong length, `view` and `refresh_view` with an unknown name, and `set_view` with a NaN in its name. That's checked at run time, on every call, and tests/panics.tests tries each.
 - An edit calls `key_of` once for each view, in order, and a refresh calls it once for each item, in the list's order. `entry_for` is called once for each inserted row, from the top down.
 - Items and entries that can't be copied or compared.
+- The two examples above. test/importer.py runs each in a program that adds the package.
 
 tests/model.tests also compares the calls with a plain List that's filtered and sorted from scratch after each step, with up to seventy views. It makes each report's steps one by one, and counts the fewest moves in another way.

@@ -17,7 +17,6 @@ import ./internal/key_order { is_stably_before }
 import ./internal/report
 import ./internal/rows { Rows }
 import ./internal/source { Source }
-import ./internal/step
 
 // What an edit did to one view: inserted(row), removed(row), updated(row), moved(row, new_row) or
 // unchanged.
@@ -31,7 +30,7 @@ pub type Report = report.Report
 
 // One of a report's steps: removed(first_row, count), moved(row, new_row) or
 // inserted(first_row, count).
-pub type Step = step.Step
+pub type Step = report.Step
 
 // A view is ascending or descending. Either way, items whose keys tie are in the source's order.
 pub type Direction = key_order.Direction

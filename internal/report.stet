@@ -1,10 +1,13 @@
 // What a new filter or sort does to one view.
 
+// These are parts so that their functions can be private. A `proved require` on a `pub` function
+// would have to be proved again by each program that imports the package.
+part step, step_lemmas
+
+import ./change { with_inserted }
 import ./counted_tree { CountedTree }
-import ./step {
-  Step, are_well_formed, insertions, is_distinct, moves, removals, survivors_from, tags_of,
-  takes_moves, turns, turns_join,
-}
+import ./rise { is_dealt, longest_rise }
+import ./tally { Tally }
 
 pub type Report {
   pub readonly steps: List<Step>,  // The removals, then the moves, and then the insertions.

@@ -3,11 +3,7 @@
 // The claims here make the steps on a list of *tags*. An item's tag is its old row, or `no_old_row`
 // if it was hidden.
 
-part step_lemmas
-
-import ./change { with_inserted }
-import ./rise { is_dealt, longest_rise }
-import ./tally { Tally }
+part of report
 
 // Each step's rows are counted after the steps before it.
 pub type Step =
@@ -16,7 +12,7 @@ pub type Step =
   | inserted(Int, Int)  // A run of rows was hidden before. These are its first row and its length.
 
 // Removes each run of old rows that have no new one, from the bottom up.
-pub fn removals(new_rows: [Size?]) -> List<Step> {
+fn removals(new_rows: [Size?]) -> List<Step> {
   claim turns(result, range_list(0, new_rows.size), survivors_from(new_rows, 0))
   claim result.all(step => step is :removed(_, _)) and are_well_formed(result)
 
@@ -48,7 +44,7 @@ pub fn removals(new_rows: [Size?]) -> List<Step> {
 
 // Reorders the items that stay visible, in as few moves as can be. Both lists have those items' old
 // rows, so the first is ascending, and the second is in the new order.
-pub fn moves(before: [Size], after: [Size], old_size: Size) -> List<Step> {
+fn moves(before: [Size], after: [Size], old_size: Size) -> List<Step> {
   proved require is_ascending(before), is_distinct(after), before.size == after.size
   proved require every old_row in before { old_row < old_size }
   proved require every old_row in after { before.has(old_row) }
@@ -125,7 +121,7 @@ pub fn moves(before: [Size], after: [Size], old_size: Size) -> List<Step> {
 }
 
 // Inserts each run of new rows that have no old one, from the top down.
-pub fn insertions(old_rows: [Size?]) -> List<Step> {
+fn insertions(old_rows: [Size?]) -> List<Step> {
   claim turns(result, old_rows.filter_map(row => row), tags_of(old_rows))
   claim result.all(step => step is :inserted(_, _)) and are_well_formed(result)
 
@@ -163,10 +159,10 @@ pub fn insertions(old_rows: [Size?]) -> List<Step> {
 
 const no_old_row = -1
 
-pub spec fn tags_of(old_rows: [Size?]) -> List<Int> { old_rows.map(row => row else no_old_row) }
+spec fn tags_of(old_rows: [Size?]) -> List<Int> { old_rows.map(row => row else no_old_row) }
 
 // The old rows, from this one on, that have a new row.
-pub spec fn survivors_from(new_rows: [Size?], first: Int) -> List<Int> {
+spec fn survivors_from(new_rows: [Size?], first: Int) -> List<Int> {
   decreases new_rows.size - first
   claim is_ascending(result)
   claim every row in result {
@@ -184,7 +180,7 @@ pub spec fn survivors_from(new_rows: [Size?], first: Int) -> List<Int> {
 }
 
 // Whether each step's rows are in range, and making them one by one on one list gives the other.
-pub spec fn turns(steps: [Step], before: [Int], after: [Int]) -> Bool {
+spec fn turns(steps: [Step], before: [Int], after: [Int]) -> Bool {
   after_steps(before, steps) is some(tags) and tags == after
 }
 
@@ -206,7 +202,7 @@ spec fn after_steps(start: [Int], steps: [Step]) -> List<Int>? {
 }
 
 // Whether no fewer moves than this can turn one list into the other.
-pub spec fn takes_moves(before: [Int], after: [Int], count: Int) -> Bool {
+spec fn takes_moves(before: [Int], after: [Int], count: Int) -> Bool {
   every steps: List<Step> {
     if steps.all(step => step is :moved(_, _)) and turns(steps, before, after) {
       steps.size >= count
@@ -215,7 +211,7 @@ pub spec fn takes_moves(before: [Int], after: [Int], count: Int) -> Bool {
 }
 
 // Every step does something, the kinds are in order, and so are the runs, which never touch.
-pub spec fn are_well_formed(steps: [Step]) -> Bool {
+spec fn are_well_formed(steps: [Step]) -> Bool {
   steps.all(step => step.does_something())
     and every at in 1..steps.size { steps[at - 1].may_precede(steps[at]) }
 }
@@ -235,13 +231,13 @@ spec fn Step.may_precede(self, next: Step) -> Bool {
   }
 }
 
-pub spec fn is_ascending(numbers: [Int]) -> Bool {
+spec fn is_ascending(numbers: [Int]) -> Bool {
   every j in 0..numbers.size {
     every i in 0..j { numbers[i] < numbers[j] }
   }
 }
 
-pub spec fn is_distinct(numbers: [Int]) -> Bool {
+spec fn is_distinct(numbers: [Int]) -> Bool {
   every j in 0..numbers.size {
     every i in 0..j { numbers[i] != numbers[j] }
   }

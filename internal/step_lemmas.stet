@@ -1,7 +1,7 @@
 // The lemmas about steps, and what a tally's totals mean while the moves are numbered. None of it
 // is compiled.
 
-part of step
+part of report
 
 // No slot has a negative count, and the totals are rows in a list of this size.
 spec fn never_falls(tally: Tally, size: Int) -> Bool {
@@ -34,7 +34,7 @@ proof fn rows_spread_out(rows: [Int], first: Int, last: Int) {
   if first < last { rows_spread_out(rows, first, last - 1) }
 }
 
-pub proof fn turns_join(first: [Step], second: [Step], start: [Int], middle: [Int], end: [Int]) {
+proof fn turns_join(first: [Step], second: [Step], start: [Int], middle: [Int], end: [Int]) {
   require turns(first, start, middle), turns(second, middle, end)
   decreases second.size
   claim turns(first + second, start, end)
