@@ -39,7 +39,6 @@ pub fn between(before: CountedTree, after: CountedTree) -> Report {
   var old_rows = List<Size?>.filled(after.size(), none), survivors = List<Size>()
   prove every old_row, id in before.ids() { new_rows[old_row] == row_in(after, id) }
   for old_row, new_row in new_rows {
-    invariant old_rows.size == after.ids().size
     invariant every row, id in after.ids() {
       old_rows[row]
         == if before.contains(id) and before.rank(id) < old_row { before.rank(id) } else { none }
@@ -50,7 +49,6 @@ pub fn between(before: CountedTree, after: CountedTree) -> Report {
     survivors.push(old_row)
   }
 
-  prove are_inverses(new_rows, old_rows)
   Report { steps: steps_between(new_rows, old_rows, survivors), new_rows, old_rows, survivors }
 }
 

@@ -27,7 +27,9 @@ pub fn longest_rise(numbers: [Size]) -> List<Size> {
       0 <= pile < ends.size and numbers[ends[pile]] <= numbers[at]
     }
 
+    // No pile ever goes up, so no rise so far is longer than there are piles.
     invariant is_dealt(numbers[..index], piles, ends.size)
+
     invariant every at, link in previous {
       if link is some(other) {
         other < at and numbers[other] < numbers[at] and piles[other] == piles[at] - 1

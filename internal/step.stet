@@ -113,6 +113,8 @@ fn moves(before: [Size], after: [Size], old_size: Size) -> List<Step> {
 
   // Every item is done, and their rows ascend, so each is on its own new row.
   proof ascending_rows_are_all(placed)
+
+  // So the moves have put the items in their new order.
   prove tags == after
 
   proof piles_need_moves(before, after, staying.size)
