@@ -79,39 +79,44 @@ pub fn Rows.place(edit self, source: CountedTree, id: Id, take key: SortKey?) ->
 
   if before is not none { @order.remove(id) }
 
-  // The other rows are still in order, so the search can rely on them.
-  prove if (old self).is_view_of(source) {
-    @is_sorted_in(source) and @order.ids().all(other => @key_at(other) is not none)
-  }
+  after: Int? = if @keys[id] is none { none } else { @add_row(source, id) }
+  change.between(before, after)
+}
 
-  after: Int? = if @keys[id] is none { none } else { @row_for(source, id) }
-  if after is some(row) {
-    spec others = @order
-    @order.insert(row, id)
+// Puts an id on the row where it belongs, and returns that row. It has its key already.
+fn Rows.add_row(edit self, source: CountedTree, id: Id) -> Int {
+  require source.has(id), not @order.has(id)
+  claim @order.adds_to(old @order, result, id)
+  claim identical(@keys, old @keys) and @direction == old @direction
+  claim if (old self).lacks_only(source, id) { @is_view_of(source) }
 
-    // The new row is in order with each of the others.
-    prove if (old self).is_view_of(source) {
-      every other: Id {
-        if other != id and @order.contains(other) {
-          if @order.rank(other) < row {
-            @precedes(source, other, id)
-          } else {
-            @precedes(source, id, other)
-          }
+  spec others = @order
+
+  row = @row_for(source, id)
+  @order.insert(row, id)
+
+  // The new row is in order with each of the others.
+  prove if (old self).lacks_only(source, id) {
+    every other: Id {
+      if other != id and @order.contains(other) {
+        if @order.rank(other) < row {
+          @precedes(source, other, id)
+        } else {
+          @precedes(source, id, other)
         }
       }
-    } by {
-      prove every other: Id {
-        if other != id and @order.contains(other) {
-          others.contains(other)
-            and others.ids().get(others.rank(other)) == other
-            and (@order.rank(other) < row) == (others.rank(other) < row)
-        }
+    }
+  } by {
+    prove every other: Id {
+      if other != id and @order.contains(other) {
+        others.contains(other)
+          and others.ids().get(others.rank(other)) == other
+          and (@order.rank(other) < row) == (others.rank(other) < row)
       }
     }
   }
 
-  change.between(before, after)
+  row
 }
 
 // Finds the row where an id belongs. It has its key already, but isn't in the tree yet.
@@ -161,6 +166,13 @@ pub spec fn Rows.row_at(self, id: Id) -> Int? {
 // The tree has exactly the ids that have a key. They're all in the source, and are stably sorted.
 pub spec fn Rows.is_view_of(self, source: CountedTree) -> Bool {
   @is_sorted_in(source) and every id: Id { @order.contains(id) == (@key_at(id) is not none) }
+}
+
+// All that keeps this from being a view of the source is that one id has a key and no row.
+spec fn Rows.lacks_only(self, source: CountedTree, id: Id) -> Bool {
+  @is_sorted_in(source) and every other: Id {
+    (other == id or @order.contains(other)) == (@key_at(other) is not none)
+  }
 }
 
 spec fn Rows.is_sorted_in(self, source: CountedTree) -> Bool {
