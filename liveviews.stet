@@ -3,7 +3,7 @@
 // A *position* is an index into the source list, and a *row* is an index into a view. Both start
 // at 0.
 //
-// Whenever an item is added or changed, the caller passes a function `key_of`. It's given a view's
+// Whenever an item is added or replaced, the caller passes a function `key_of`. It's given a view's
 // name and the item, and returns the item's sort key in that view, or none to hide it there. The
 // list keeps the answers, and not the function.
 
@@ -189,6 +189,22 @@ pub fn LiveList.update(
   id = @source.id_at(position)
   @source.replace(id, item)
   @place(id, keys)
+}
+
+// Moves an item in the source, so that it ends up at new_position. The items in between each shift
+// by one. It keeps its keys, so its row only changes in a view where it passes an item that it ties
+// with. That view reports moved(row, new_row), and the others report unchanged.
+pub fn LiveList.move(edit self, position: Int, new_position: Int) -> ignorable Changes<Name> {
+  require 0 <= position < @size(), 0 <= new_position < @size()
+
+  id = @source.id_at(position)
+  @source.move(id, new_position)
+  var changes = List<(Name, Change)>()
+  for edit view in @views {
+    changes.push((view.name, view.rows.follow_move(@source.order, id)))
+  }
+
+  changes
 }
 
 // Takes out the item at a position in the source.

@@ -4,8 +4,8 @@ pub type Change =
   | inserted(Int)    // The item now has this row, and the later rows each move down by one.
   | removed(Int)     // The item had this row, and the later rows each move up by one.
   | updated(Int)     // The item was replaced, and kept this row.
-  | moved(Int, Int)  // The item was replaced. It had the first row, and now has the second.
-  | unchanged        // The item is hidden in this view, and wasn't shown before.
+  | moved(Int, Int)  // The item was replaced or moved. It had the first row, and has the second.
+  | unchanged        // The item was hidden and still is, or it was moved and kept its row.
 
 // Names the change, given the item's row before and after the edit.
 pub fn between(before: Int?, after: Int?) -> Change {
@@ -20,7 +20,8 @@ pub fn between(before: Int?, after: Int?) -> Change {
 }
 
 // Makes the same change to a copy of the view, which has to have had all the earlier ones. The item
-// is the one that was edited, or whatever the copy holds for it.
+// is the one that was edited, or whatever the copy holds for it. It's stored on a moved row too, so
+// to keep that row's entry, pass the entry.
 pub fn Change.replay<T: Copy + Owned>(self, edit rows: List<T>, item: T) {
   claim @turns(old rows, item, rows)
 

@@ -83,6 +83,17 @@ pub fn Rows.place(edit self, source: CountedTree, id: Id, take key: SortKey?) ->
   change.between(before, after)
 }
 
+// Catches up with an item's move in the source. Its key is the same, but ties go by the source's
+// order, so it may belong on another row.
+pub fn Rows.follow_move(edit self, source: CountedTree, id: Id) -> Change {
+  require source.has(id)
+
+  row = @row_of(id) else return :unchanged
+  @order.remove(id)
+  new_row = @add_row(source, id)
+  if row == new_row { :unchanged } else { :moved(row, new_row) }
+}
+
 // Puts an id on the row where it belongs, and returns that row. It has its key already.
 fn Rows.add_row(edit self, source: CountedTree, id: Id) -> Int {
   require source.has(id), not @order.has(id)

@@ -69,6 +69,13 @@ pub fn Source.replace(edit self, id: Id, take item: Item) {
   @items[id] = item
 }
 
+pub fn Source.move(edit self, id: Id, new_position: Int) {
+  require @order.has(id), 0 <= new_position < @size()
+
+  @order.remove(id)
+  @order.insert(new_position, id)
+}
+
 pub fn Source.remove(edit self, id: Id) -> Item {
   require @order.has(id)
   claim @order.takes_from(old @order, id)

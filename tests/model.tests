@@ -16,6 +16,7 @@ type Step =
   | insert(u8, Keys)
   | push(Keys)
   | update(u8, Keys)
+  | move(u8, u8)
   | remove(u8)
   | set_view(u8, Direction)
   | refresh_view(u8, u8, Direction)
@@ -70,6 +71,12 @@ fn Trial.take_step(edit self, step: Step, serial: Int) {
       @model[position] = item
       @follow(@list.update(position, item, (name, new) => key_of(@sortings[name], new)), item)
     }
+    :move(pick, new_pick) => if not @model.is_empty() {
+      (position, new_position) = (Int(pick) % @model.size, Int(new_pick) % @model.size)
+      item = @model.remove(position)
+      @model.insert(new_position, item)
+      @follow_move(@list.move(position, new_position), item)
+    }
     :remove(pick) => if not @model.is_empty() {
       position = Int(pick) % @model.size
       (item, changes) = @list.remove(position)
@@ -107,6 +114,21 @@ fn Trial.follow(edit self, changes: Changes<Name>, item: Item) {
     before = @copies[name].find_where(other => other.serial == item.serial)
     after = @filtered_and_sorted(name).find(item)
     expect describes(change, before, after)
+    change.replay(edit @copies[name], item)
+  }
+}
+
+// The same for a move, which has to be reported just where the model's view is different.
+fn Trial.follow_move(edit self, changes: Changes<Name>, item: Item) {
+  expect changes.map(((name, _)) => name) == @copies.keys()
+  for (name, change) in changes {
+    (before, after) = (@copies[name], @filtered_and_sorted(name))
+    if before == after {
+      expect change == :unchanged
+    } else {
+      expect change is :moved(_, _) and describes(change, before.find(item), after.find(item))
+    }
+
     change.replay(edit @copies[name], item)
   }
 }
@@ -231,6 +253,16 @@ test "they agree for every update of every list of three items" {
   trial.run(:set_view(0, each(Direction.all)), 0)
   for serial in 0..3 { trial.run(:push([each(none, 0, 1, 2), none, none]), serial) }
   trial.run(:update(each(0, 1, 2), [each(none, 0, 1, 2), none, none]), 3)
+}
+
+test "they agree for every move in every list of four items" {
+  var trial = Trial {}
+  trial.take_step(:set_view(0, each(Direction.all)), 0)
+  for serial in 0..4 {
+    trial.take_step(:push([each(none, 0, 1), none, none]), serial)
+  }
+
+  trial.run(:move(each(0, 1, 2, 3), each(0, 1, 2, 3)), 4)
 }
 
 // Refreshes a view of one item for each pair, from the pair's first key to its second.

@@ -13,7 +13,7 @@ fn by_length(_name: Text, bird: Text) -> Int? { bird.size }
 fn birds_of(size: Int) -> Birds {
   var birds = Birds.new()
   birds.set_view("by length", by_length)
-  for bird in ["tern", "swift", "owl"][..size] { birds.push(bird, by_length) }
+  for bird in ["tern", "swift", "owl", "gull"][..size] { birds.push(bird, by_length) }
   birds
 }
 
@@ -58,6 +58,17 @@ test "remove panics unless its position is in the list" {
   })
 
   expect outcome == if 0 <= position < size { none } else { "Requires" }
+}
+
+test "move panics unless both of its positions are in the list" {
+  (size, position, new_position) = (each(0, 3, 4), each(indexes_to_try()), each(indexes_to_try()))
+  outcome = panic_of(() => {
+    var birds = birds_of(size)
+    birds.move(position, new_position)
+  })
+
+  is_valid = 0 <= position < size and 0 <= new_position < size
+  expect outcome == if is_valid { none } else { "Requires" }
 }
 
 fn replay_panics(change: Change, size: Int) -> Bool {
