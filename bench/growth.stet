@@ -25,6 +25,9 @@ pub type Call =
   | update_in_place
   | update_and_move
   | update_and_hide
+  | move_by_one
+  | move_to_back
+  | move_to_front
   | remove_from_front
   | remove_from_middle
   | remove_from_back
@@ -64,6 +67,9 @@ pub fn repeat(edit numbers: Numbers, call: Call) {
       :update_in_place => numbers.update(index, index, key_of)
       :update_and_move => numbers.update(index, size - index, key_of)
       :update_and_hide => numbers.update(index, -1, key_of)
+      :move_by_one => numbers.move(index, index + 1)
+      :move_to_back => numbers.move(0, size - 1)
+      :move_to_front => numbers.move(size - 1, 0)
       :remove_from_front => numbers.remove(0)
       :remove_from_middle => numbers.remove(size / 2)
       :remove_from_back => numbers.remove(size - 1)

@@ -54,6 +54,8 @@ fn main() -> u8 {
     numbers.update(position, number, key_of)
   })
 
+  time("move", calls, _ => numbers.move(rng.below(size), rng.below(size)))
+
   view = numbers.view(:sorted)
   time("position_of and then row_of", calls, _ => {
     row = rng.below(size)
