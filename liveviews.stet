@@ -11,7 +11,7 @@ pub module
 
 part internal/view_lemmas
 
-import ./internal/change { with_inserted }
+import ./internal/change { with_inserted, with_moved }
 import ./internal/counted_tree { CountedTree }
 import ./internal/key_order { is_stably_before }
 import ./internal/report
@@ -196,15 +196,30 @@ pub fn LiveList.update(
 // with. That view reports moved(row, new_row), and the others report unchanged.
 pub fn LiveList.move(edit self, position: Int, new_position: Int) -> ignorable Changes<Name> {
   require 0 <= position < @size(), 0 <= new_position < @size()
+  claim identical(@contents(), with_moved((old self).contents(), position, new_position))
+  claim identical(@names(), (old self).names())
+  claim every index in 0..@names().size {
+    before = (old self).view_at(index)
+    @view_at(index).sorts(with_moved(before.keys(), position, new_position), before.direction())
+  }
+
+  claim identical(result.map(((name, _)) => name), @names())
+  claim every index, (_, change) in result {
+    (before, after) = ((old self).view_at(index), @view_at(index))
+    change.describes_move(before.positions().find(position), after.positions().find(new_position))
+      and change.turns(before.contents(), @contents()[new_position], after.contents())
+  } by {
+    id = @source.order.ids()[new_position]
+    row_is_found((old self).view_at(index), id)
+    row_is_found(@view_at(index), id)
+    items_follow_ids((old self).view_at(index), @view_at(index), id, @source.value(id), change)
+  }
 
   id = @source.id_at(position)
   @source.move(id, new_position)
-  var changes = List<(Name, Change)>()
-  for edit view in @views {
-    changes.push((view.name, view.rows.follow_move(@source.order, id)))
-  }
+  prove every view in @views { view.rows.misplaces_only(@source.order, id) }
 
-  changes
+  follow_move(edit @views, @source.order, id)
 }
 
 // Takes out the item at a position in the source.
@@ -369,6 +384,37 @@ fn LiveList.place(edit self, id: Size, take keys: List<SortKey?>) -> Changes<Nam
     changes.push((view.name, view.rows.place(@source.order, id, key)))
   }
 
+  changes
+}
+
+// Has each view catch up with an item's move in the source. This isn't a method, since the list's
+// claim about its views doesn't hold until it's done.
+fn follow_move<Name: Copy + Owned, SortKey: Ordered + Owned>(
+  edit views: [NamedRows<Name, SortKey>],
+  source: CountedTree,
+  id: Size,
+) -> Changes<Name> {
+  require source.has(id)
+  claim every index, view in views {
+    before = (old views)[index]
+    identical(view.name, before.name)
+      and view.rows.direction == before.rows.direction
+      and (every other: Size {
+        identical(view.rows.key_at(other), before.rows.key_at(other))
+      })
+      and if before.rows.misplaces_only(source, id) { view.rows.is_view_of(source) }
+  }
+
+  claim result.size == views.size
+  claim every index, (name, change) in result {
+    (before, after) = ((old views)[index].rows, views[index].rows)
+    identical(name, views[index].name)
+      and change.describes_move(before.row_at(id), after.row_at(id))
+      and change.turns(before.order.ids(), id, after.order.ids())
+  }
+
+  var changes = List<(Name, Change)>()
+  for edit view in views { changes.push((view.name, view.rows.follow_move(source, id))) }
   changes
 }
 

@@ -94,6 +94,7 @@ pub type Step<Item: Owned, Name: Owned> =
   | insert(Int, Item)
   | push(Item)
   | update(Int, Item)
+  | move(Int, Int)
   | remove(Int)
   | set_view(Name, Direction)
   | refresh_view(Name, Direction)
@@ -163,6 +164,7 @@ fn take_step<Item: Copy + Owned, Name: Equal + Copy + Owned, SortKey: Ordered + 
     :insert(position, item) => list.insert(position, item, key_of)
     :push(item) => list.push(item, key_of)
     :update(position, item) => list.update(position, item, key_of)
+    :move(position, new_position) => list.move(position, new_position)
     :remove(position) => list.remove(position)
     :set_view(name, direction) => list.set_view(name, key_of, direction)
     :refresh_view(name, direction) => list.refresh_view(name, key_of, direction)

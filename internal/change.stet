@@ -52,6 +52,15 @@ pub spec fn Change.describes(self, before: Int?, after: Int?) -> Bool {
   }
 }
 
+// The same for an item that was moved in the source, and so is neither shown, hidden nor replaced.
+pub spec fn Change.describes_move(self, before: Int?, after: Int?) -> Bool {
+  match self {
+    :moved(row, new_row) => before == row and after == new_row and row != new_row
+    :unchanged => before == after
+    else => false
+  }
+}
+
 // Whether this change's rows are in range for one list, and making it there gives the other.
 pub spec fn Change.turns<T: Exact>(self, before: [T], item: T, after: [T]) -> Bool {
   match self {
@@ -71,4 +80,10 @@ pub spec fn with_inserted<T: Exact>(items: [T], at: Int, item: T) -> List<T> {
   require 0 <= at <= items.size
 
   items[..at] + [item] + items[at..]
+}
+
+pub spec fn with_moved<T: Exact>(items: [T], at: Int, new_at: Int) -> List<T> {
+  require 0 <= at < items.size, 0 <= new_at < items.size
+
+  with_inserted(items.without(at), new_at, items[at])
 }

@@ -87,6 +87,10 @@ pub fn Rows.place(edit self, source: CountedTree, id: Id, take key: SortKey?) ->
 // order, so it may belong on another row.
 pub fn Rows.follow_move(edit self, source: CountedTree, id: Id) -> Change {
   require source.has(id)
+  claim if (old self).misplaces_only(source, id) { @is_view_of(source) }
+  claim identical(@keys, old @keys) and @direction == old @direction
+  claim result.describes_move((old self).row_at(id), @row_at(id))
+  claim result.turns((old @order).ids(), id, @order.ids())
 
   row = @row_of(id) else return :unchanged
   @order.remove(id)
@@ -184,6 +188,21 @@ spec fn Rows.lacks_only(self, source: CountedTree, id: Id) -> Bool {
   @is_sorted_in(source) and every other: Id {
     (other == id or @order.contains(other)) == (@key_at(other) is not none)
   }
+}
+
+// All that can keep this from being a view of the source is that one id is on the wrong row.
+pub spec fn Rows.misplaces_only(self, source: CountedTree, id: Id) -> Bool {
+  (every other: Id { @order.contains(other) == (@key_at(other) is not none) })
+    and (every other: Id {
+      if @order.contains(other) { source.contains(other) }
+    })
+    and every a: Id {
+      every b: Id {
+        if a != id and b != id and @order.contains(a) and @order.contains(b) {
+          if @order.rank(a) < @order.rank(b) { @precedes(source, a, b) }
+        }
+      }
+    }
 }
 
 spec fn Rows.is_sorted_in(self, source: CountedTree) -> Bool {

@@ -1,6 +1,7 @@
 // The items of the source list. Each has an id, which stays the same while other items come and go,
 // so a view can refer to it without being renumbered on every edit.
 
+import ./change { with_moved }
 import ./counted_tree { CountedTree, Id }
 
 // The items are indexed by id. A removed item's id is vacant until it's given to a new one.
@@ -71,6 +72,21 @@ pub fn Source.replace(edit self, id: Id, take item: Item) {
 
 pub fn Source.move(edit self, id: Id, new_position: Int) {
   require @order.has(id), 0 <= new_position < @size()
+  claim @order.ids() == with_moved((old @order).ids(), (old @order).rank(id), new_position)
+  claim @order.contains(id) and @order.rank(id) == new_position
+  claim every other: Id {
+    rank = (old @order).rank(other) - Int((old @order).rank(other) > (old @order).rank(id))
+    @order.contains(other) == (old @order).contains(other)
+      and if other != id and @order.contains(other) {
+        @order.rank(other) == rank + Int(rank >= new_position)
+      }
+  }
+
+  claim identical(@value(id), (old self).value(id)) and @keeps_others(old self, id)
+  claim identical(
+    @contents(),
+    with_moved((old self).contents(), (old @order).rank(id), new_position),
+  )
 
   @order.remove(id)
   @order.insert(new_position, id)

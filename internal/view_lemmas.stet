@@ -46,6 +46,9 @@ proof fn items_follow_ids<Item: Owned, SortKey: Ordered + Owned>(
   change: Change,
 ) {
   require change.describes(before.rows.row_at(id), after.rows.row_at(id))
+    or (change.describes_move(before.rows.row_at(id), after.rows.row_at(id))
+      and before.source.order.contains(id)
+      and identical(before.source.value(id), item))
   require change.turns(before.rows.order.ids(), id, after.rows.order.ids())
   require after.source.keeps_others(before.source, id)
   require if after.source.order.contains(id) { identical(after.source.value(id), item) }
