@@ -201,6 +201,8 @@ pub fn LiveList.move(edit self, position: Int, new_position: Int) -> ignorable C
   claim every index in 0..@names().size {
     before = (old self).view_at(index)
     @view_at(index).sorts(with_moved(before.keys(), position, new_position), before.direction())
+  } by {
+    keys_follow_ids((old self).view_at(index), @view_at(index), position, new_position)
   }
 
   claim identical(result.map(((name, _)) => name), @names())
@@ -213,6 +215,13 @@ pub fn LiveList.move(edit self, position: Int, new_position: Int) -> ignorable C
     row_is_found((old self).view_at(index), id)
     row_is_found(@view_at(index), id)
     items_follow_ids((old self).view_at(index), @view_at(index), id, @source.value(id), change)
+  }
+
+  claim every index, (_, change) in result {
+    change is :unchanged or (old self).view_at(index).passes_a_tie(position, new_position)
+  } by {
+    id = @source.order.ids()[new_position]
+    only_a_tie_moves_a_row((old self).view_at(index), @source, id, new_position)
   }
 
   id = @source.id_at(position)
@@ -411,6 +420,7 @@ fn follow_move<Name: Copy + Owned, SortKey: Ordered + Owned>(
     identical(name, views[index].name)
       and change.describes_move(before.row_at(id), after.row_at(id))
       and change.turns(before.order.ids(), id, after.order.ids())
+      and if before.is_view_of(source) { change is :unchanged }
   }
 
   var changes = List<(Name, Change)>()
@@ -502,6 +512,17 @@ pub spec fn View.contents(self) -> List<Item> {
 // Whether these are the keys and the direction that the view goes by.
 pub spec fn View.sorts(self, keys: [SortKey?], direction: Direction) -> Bool {
   identical(@keys(), keys) and @direction() == direction
+}
+
+// Whether a move takes a visible item past another whose key is neither before nor after its own.
+pub spec fn View.passes_a_tie(self, position: Int, new_position: Int) -> Bool {
+  keys = @keys()
+  keys.get(position) is some(some(key)) and any passed in 0..keys.size {
+    passed != position
+      and min(position, new_position) <= passed <= max(position, new_position)
+      and keys[passed] is some(other)
+      and (key == other or (key != key and other != other))
+  }
 }
 
 // The rows show just the positions that have a key, and every two rows are in the order that a

@@ -2,7 +2,7 @@
 // that share nothing with its own definition of the order.
 
 import ./internal/counted_tree { max_height }
-import ./liveviews { Direction, LiveList, Report, View }
+import ./liveviews { Changes, Direction, LiveList, Report, View }
 
 // A view shows the positions that std's filter and stable sort give for the same keys.
 pub fn filter_then_sort(view: View<Int, Int>, keys: [Int?], is_descending: Bool) -> List<Int> {
@@ -80,6 +80,47 @@ pub fn copy_after_refresh(
   shown = list.view(name).items()
   report.replay(edit screen, row => shown[row])
   screen
+}
+
+// A move loses, repeats and alters nothing. With the moved item left out, the list is as it was.
+pub fn items_after_move(edit list: LiveList<Text, Int, Int>, position: Int, new_position: Int) {
+  claim list.size() == (old list).size()
+  claim list.contents()[new_position] == (old list).contents()[position]
+  claim list.contents().without(new_position) == (old list).contents().without(position)
+
+  list.move(position, new_position)
+}
+
+// A table can follow a move with the entries that it has, and never has to throw one away.
+pub fn copy_after_move(
+  edit list: LiveList<Text, Int, Int>,
+  name: Int,
+  position: Int,
+  new_position: Int,
+) -> List<Text> {
+  claim result == list.view(name).contents()
+
+  var screen = list.view(name).items()
+  changes = list.move(position, new_position)
+  index = changes.find_where(((other, _)) => other == name) else panic("each view has a change")
+  change = changes[index].1
+  prove list.index_of(name) == index and (old list).index_of(name) == index
+  if change is :moved(row, _) {
+    prove (old list).view_at(index).positions().get(row) == position
+    prove screen[row] == list.contents()[new_position]
+    change.replay(edit screen, copy screen[row])
+    prove screen == list.view_at(index).contents()
+  }
+
+  screen
+}
+
+// Dropping an item where it was picked up disturbs nothing.
+pub fn move_to_same_place(edit list: LiveList<Text, Int, Int>, position: Int) -> Changes<Int> {
+  claim list.contents() == (old list).contents()
+  claim result.size == list.names().size and every (_, change) in result { change is :unchanged }
+
+  list.move(position, position)
 }
 
 // Nothing calls this, so its entry_for stands for any function at all.

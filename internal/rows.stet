@@ -88,6 +88,7 @@ pub fn Rows.place(edit self, source: CountedTree, id: Id, take key: SortKey?) ->
 pub fn Rows.follow_move(edit self, source: CountedTree, id: Id) -> Change {
   require source.has(id)
   claim if (old self).misplaces_only(source, id) { @is_view_of(source) }
+  claim if (old self).is_view_of(source) { result is :unchanged }
   claim identical(@keys, old @keys) and @direction == old @direction
   claim result.describes_move((old self).row_at(id), @row_at(id))
   claim result.turns((old @order).ids(), id, @order.ids())
@@ -95,6 +96,14 @@ pub fn Rows.follow_move(edit self, source: CountedTree, id: Id) -> Change {
   row = @row_of(id) else return :unchanged
   @order.remove(id)
   new_row = @add_row(source, id)
+
+  // If the row changed, the item went past the one that used to be on its new row.
+  spec passed = (old @order).ids()[new_row]
+  prove (old @order).contains(passed) and (old @order).rank(passed) == new_row
+  prove if row != new_row {
+    passed != id and @order.contains(passed) and (@order.rank(passed) < new_row) == (row < new_row)
+  }
+
   if row == new_row { :unchanged } else { :moved(row, new_row) }
 }
 

@@ -36,6 +36,22 @@ pub spec fn Source.keeps_others(self, before: Source<Item>, id: Id) -> Bool {
   }
 }
 
+// Whether this has the order of an earlier source, but with one id moved to a position.
+pub spec fn Source.reorders(self, before: Source<Item>, id: Id, position: Int) -> Bool {
+  old_position = before.order.rank(id)
+  0 <= old_position < before.order.ids().size
+    and 0 <= position < before.order.ids().size
+    and @order.ids() == with_moved(before.order.ids(), old_position, position)
+    and @order.rank(id) == position
+    and every other: Id {
+      rank = before.order.rank(other) - Int(before.order.rank(other) > old_position)
+      @order.contains(other) == before.order.contains(other)
+        and if other != id and @order.contains(other) {
+          @order.rank(other) == rank + Int(rank >= position)
+        }
+    }
+}
+
 pub fn Source.new() -> Source<Item> { Source { order: CountedTree.new(), items: [], vacant: [] } }
 
 pub fn Source.size(self) -> Int { @order.size() }
@@ -72,16 +88,7 @@ pub fn Source.replace(edit self, id: Id, take item: Item) {
 
 pub fn Source.move(edit self, id: Id, new_position: Int) {
   require @order.has(id), 0 <= new_position < @size()
-  claim @order.ids() == with_moved((old @order).ids(), (old @order).rank(id), new_position)
-  claim @order.contains(id) and @order.rank(id) == new_position
-  claim every other: Id {
-    rank = (old @order).rank(other) - Int((old @order).rank(other) > (old @order).rank(id))
-    @order.contains(other) == (old @order).contains(other)
-      and if other != id and @order.contains(other) {
-        @order.rank(other) == rank + Int(rank >= new_position)
-      }
-  }
-
+  claim @reorders(old self, id, new_position)
   claim identical(@value(id), (old self).value(id)) and @keeps_others(old self, id)
   claim identical(
     @contents(),

@@ -59,6 +59,43 @@ proof fn items_follow_ids<Item: Owned, SortKey: Ordered + Owned>(
   cases change
 }
 
+// Keys are kept by id, so they go with their items.
+proof fn keys_follow_ids<Item: Owned, SortKey: Ordered + Owned>(
+  before: View<Item, SortKey>,
+  after: View<Item, SortKey>,
+  position: Int,
+  new_position: Int,
+) {
+  spec ids = before.source.order.ids()
+
+  require 0 <= position < ids.size, 0 <= new_position < ids.size
+  require after.source.order.ids() == with_moved(ids, position, new_position)
+  require every id: Size { identical(after.rows.key_at(id), before.rows.key_at(id)) }
+
+  claim identical(after.keys(), with_moved(before.keys(), position, new_position))
+}
+
+// Rows go by the source's order only where their keys tie.
+proof fn only_a_tie_moves_a_row<Item: Owned, SortKey: Ordered + Owned>(
+  before: View<Item, SortKey>,
+  source: Source<Item>,
+  id: Size,
+  new_position: Int,
+) {
+  spec position = before.source.order.rank(id)
+
+  require before.source.order.contains(id), source.reorders(before.source, id, new_position)
+
+  claim before.passes_a_tie(position, new_position) or before.rows.is_view_of(source.order)
+
+  prove every other: Size {
+    if before.source.order.contains(other) {
+      0 <= before.source.order.rank(other) < before.keys().size
+        and identical(before.keys()[before.source.order.rank(other)], before.rows.key_at(other))
+    }
+  }
+}
+
 // A report that's right for a view's ids is right for their positions too.
 proof fn positions_follow_ids<Item: Owned, SortKey: Ordered + Owned>(
   before: View<Item, SortKey>,
