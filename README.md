@@ -77,6 +77,38 @@ fn main() {
 
 The list keeps the keys and not the function, so give later edits a `key_of` that goes by the new search too.
 
+## Dragging an item
+`move` takes an item to another position in the list. It keeps the keys that it had, so there's no `key_of`. Only a tie goes by the list's order, so the item's row changes just where it passes a visible item whose key ties with its own. That view reports `:moved`, and every other reports `:unchanged`, even though its rows may now lead to other positions.
+
+```stet
+import me/liveviews { LiveList }
+
+data Row { song: Text, is_ticked: Bool = false }
+type Tab = playlist | by_title
+
+fn key_of(tab: Tab, song: Text) -> Text? {
+  if tab == :by_title { song } else { "" }  // The playlist's keys all tie.
+}
+
+fn main() {
+  var songs = LiveList<Text, Tab, Text>.new()
+  for tab in Tab.all { songs.set_view(tab, key_of) }
+  for song in ["Rain", "Blue", "Time"] { songs.push(song, key_of) }
+  var rows = songs.view(:playlist).items().map(song => Row { song })
+  rows[0].is_ticked = true
+
+  // Someone drags Rain to the end.
+  for (tab, change) in songs.move(0, 2) {
+    Console.print("{tab}: {change}")  // "playlist: moved(0, 2)", and then "by_title: unchanged"
+
+    // Given the row's own entry, a replay keeps its tick.
+    if tab == :playlist and change is :moved(row, _) { change.replay(edit rows, copy rows[row]) }
+  }
+
+  Console.print("{rows[2].song} {rows[2].is_ticked}")  // Rain true
+}
+```
+
 ## The calls
 A `LiveList<Item, Name, SortKey>` holds your items, and you name its views with any type that has `==`. A *position* is an index into the list, and a *row* is an index into a view. Both start at 0.
 
@@ -84,6 +116,7 @@ A `LiveList<Item, Name, SortKey>` holds your items, and you name its views with 
 |-|-|
 | `insert(position, item, key_of)`, `push(item, key_of)` | Adds an item, and returns the changes. |
 | `update(position, item, key_of)` | Replaces an item, and returns the changes. |
+| `move(position, new_position)` | Moves an item so that it ends up at `new_position`, and returns the changes. The items in between shift by one. Both positions must be those of existing items. |
 | `remove(position)` | Returns the item and the changes. |
 | `size()`, `get(position)`, `items()` | Reads the list. |
 | `set_view(name, key_of, direction)` | Adds a view, or filters and sorts an existing one afresh. The direction is `:ascending` unless you say `:descending`. |
@@ -97,15 +130,15 @@ A `LiveList<Item, Name, SortKey>` holds your items, and you name its views with 
 | `row_of(position)` | Returns an item's row, or none if it's hidden. |
 | `size()`, `get(row)`, `items()` | Reads the view. |
 
-The changes are a list with a `(name, change)` for each view, in the order that the views were added. `change.replay(edit copy, item)` makes one on your own List.
+The changes are a list with a `(name, change)` for each view, in the order that the views were added. `change.replay(edit copy, item)` makes one on your own List, and stores `item` on a row that's inserted, updated or moved.
 
 | Change | What happened to the item |
 |-|-|
 | `:inserted(row)` | It appeared on this row. |
 | `:removed(row)` | It disappeared from this row. |
 | `:updated(row)` | It was replaced, and is on the same row. |
-| `:moved(row, new_row)` | It was replaced, and is on another row. `new_row` is where it is after the move. |
-| `:unchanged` | It wasn't in this view, and still isn't. |
+| `:moved(row, new_row)` | It was replaced or moved, and is on another row. `new_row` is where it is afterward. |
+| `:unchanged` | It wasn't in this view, and still isn't. Or it was moved, and is on the same row. |
 
 | On a Report | What it does |
 |-|-|
@@ -128,11 +161,13 @@ The steps come in this order, and each one's rows are counted after the steps be
 - A lookup that's out of range returns none. An edit or a replay that's out of range panics, as it does on a List. So do a report's `replay` on a copy that isn't the view's old length, `view` and `refresh_view` with an unknown name, and `set_view` with a name that contains a NaN, since no name would equal it.
 
 ## Speed
-For n items, a lookup takes O(log n) time. An edit takes that for each view, or O(log² n) where many keys tie. `set_view` and `items` take O(n log n). As with a List's `push`, an edit sometimes has to move the list to more room, so its time is an average. Finding a view by its name goes through the views one by one.
+For n items, a lookup takes O(log n) time. An edit takes that for each view, or O(log² n) where many keys tie. That includes `move`, however far the item goes. `set_view` and `items` take O(n log n). As with a List's `push`, an edit sometimes has to move the list to more room, so its time is an average. Finding a view by its name goes through the views one by one.
 
-A change's `replay` takes time in proportion to the rows that it shifts in your copy. Those are the rows after an insertion or a removal, or between the two ends of a move.
+A change's `replay` takes time in proportion to the rows that it shifts in your copy. Those are the rows after an insertion or a removal, or between the two rows of a `:moved`.
 
 With a million items and two views, bench/main.stet measured 5 to 10 µs for an edit at a random position, 3 µs to translate a row there and back, and 0.6 s to sort a new view. It used about 210 MB. Each view needs 32 bytes and room for a key for every item, even a hidden one.
+
+On a slower machine, bench/main.stet measured 14 to 16 µs for a `move` between random positions of those million items, beside 11 to 12 µs for an `update`. With one view of a million items, bench/move.stet took the first item to the end 100,000 times in 0.2 s, or in 0.3 s when all the keys tied.
 
 `refresh_view` takes O(n log n) time and a report's `replay` O(n), however many rows move. `follow_selection` takes O(1), and `follow_cursor` O(log n). With a million items, bench/refresh.stet measured 0.2 µs for `follow_cursor`, and these times:
 
@@ -148,11 +183,13 @@ A removed item's room is kept for the next, and is never given back. So a view's
 ## What's proved
 - After any edits and refreshes, a view shows exactly the items that you gave a key there, each once, in the order of a stable sort. For Int keys, that's also proved to be what the standard library's filter and stable sort give.
 - A row leads to the item that it shows, and that item leads back to the same row. A hidden item has no row.
-- Each change that an edit reports gives the item's true rows before and after. Replaying it on a copy of the view gives the new view.
-- An update is reported as a move exactly when the item is visible before and after, and its row differs.
+- Each change that an insert, a push, an update or a removal reports gives the item's true rows before and after. Replaying any edit's change on a copy of the view gives the new view.
+- An update is reported as `:moved` exactly when the item is visible before and after, and its row differs.
 - An edit changes only the item that it names. The others keep their values, their order and their keys.
+- A move puts its item at the new position, and never loses, repeats or alters an item. Every item keeps its visibility and its key in every view.
+- A move reports a change for each view, in order. That's `:moved`, with the item's true rows, if its row differs, and otherwise `:unchanged`. The row only differs if the item passed a visible one whose key ties with its own, so a move to the same position reports `:unchanged` for every view.
 - A view can be found by its name after `set_view`, and can't after `remove_view`.
-- An edit asks for its keys before it changes anything. This is proved of the helper that calls `key_of`. That nothing else calls it is only tested.
+- An insert, a push or an update asks for its keys before it changes anything. This is proved of the helper that calls `key_of`. That nothing else calls it is only tested.
 - A refresh gives its view the new keys and direction, just as `set_view` would. It leaves the list, the other views and their order alone.
 - Making a report's steps one by one takes each item that stays visible to its new row, and never removes or inserts one. The other old rows are removed, and the other new rows are inserted.
 - The steps come in the order given above. No run is empty or touches the next of its kind, and a move's two rows differ.
@@ -169,11 +206,11 @@ Where the proofs stop:
 - **Panics.** Except where they say "never panic", the proofs are about calls that return.
 
 ## What's only tested
-- How long each call takes as a whole. test/growth.py counts each call's work on a list, and on one that's 64 times as long, and fails if it more than triples (for each item, where a call visits them all). test/large.sh edits, refreshes and checks a list of a million items, and fails if turning a view around and replaying that take ten seconds.
+- How long each call takes as a whole. test/growth.py counts each call's work on a list, and on one that's 64 times as long, and fails if it more than triples (for each item, where a call visits them all). test/large.sh edits, refreshes and checks a list of a million items, and fails if turning a view around and replaying that take ten seconds, or if 100,000 moves from one end to the other do.
 - The edits, both kinds of `replay` and the calls that add, find, refresh and remove views don't panic when they're valid. Their indexes are checked at run time.
 - An edit or a replay that's out of range panics, and so do a report's `replay` on a copy of the wrong length, `view` and `refresh_view` with an unknown name, and `set_view` with a NaN in its name. That's checked at run time, on every call, and tests/panics.tests tries each.
-- An edit calls `key_of` once for each view, in order, and a refresh calls it once for each item, in the list's order. `entry_for` is called once for each inserted row, from the top down.
+- An insert, a push or an update calls `key_of` once for each view, in order, and a refresh calls it once for each item, in the list's order. `entry_for` is called once for each inserted row, from the top down.
 - Items and entries that can't be copied or compared.
-- The two examples above. test/importer.py runs each in a program that adds the package.
+- The three examples above. test/importer.py runs each in a program that adds the package.
 
 tests/model.tests also compares the calls with a plain List that's filtered and sorted from scratch after each step, with up to seventy views. It makes each report's steps one by one, and counts the fewest moves in another way.
