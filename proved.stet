@@ -109,7 +109,6 @@ pub fn copy_after_move(
     prove (old list).view_at(index).positions().get(row) == position
     prove screen[row] == list.contents()[new_position]
     change.replay(edit screen, copy screen[row])
-    prove screen == list.view_at(index).contents()
   }
 
   screen

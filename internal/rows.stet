@@ -114,8 +114,6 @@ fn Rows.add_row(edit self, source: CountedTree, id: Id) -> Int {
   claim identical(@keys, old @keys) and @direction == old @direction
   claim if (old self).lacks_only(source, id) { @is_view_of(source) }
 
-  spec others = @order
-
   row = @row_for(source, id)
   @order.insert(row, id)
 
@@ -128,14 +126,6 @@ fn Rows.add_row(edit self, source: CountedTree, id: Id) -> Int {
         } else {
           @precedes(source, id, other)
         }
-      }
-    }
-  } by {
-    prove every other: Id {
-      if other != id and @order.contains(other) {
-        others.contains(other)
-          and others.ids().get(others.rank(other)) == other
-          and (@order.rank(other) < row) == (others.rank(other) < row)
       }
     }
   }
