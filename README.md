@@ -167,7 +167,7 @@ A change's `replay` takes time in proportion to the rows that it shifts in your 
 
 With a million items and two views, bench/main.stet measured 5 to 10 µs for an edit at a random position, 3 µs to translate a row there and back, and 0.6 s to sort a new view. It used about 210 MB. Each view needs 32 bytes and room for a key for every item, even a hidden one.
 
-On a slower machine, bench/main.stet measured 14 to 16 µs for a `move` between random positions of those million items, beside 11 to 12 µs for an `update`. With one view of a million items, bench/move.stet took the first item to the end 100,000 times in 0.2 s, or in 0.3 s when all the keys tied.
+On a slower machine, bench/main.stet measured 14 to 18 µs for a `move` between random positions of those million items, beside 11 to 14 µs for an `update`. With one view of a million items, bench/move.stet took the first item to the end 100,000 times in 0.2 s, or in 0.3 to 0.4 s when all the keys tied.
 
 `refresh_view` takes O(n log n) time and a report's `replay` O(n), however many rows move. `follow_selection` takes O(1), and `follow_cursor` O(log n). With a million items, bench/refresh.stet measured 0.2 µs for `follow_cursor`, and these times:
 
