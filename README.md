@@ -181,27 +181,34 @@ On a slower machine, bench/main.stet measured 14 to 18 µs for a `move` between 
 A removed item's room is kept for the next, and is never given back. So a view's memory, and some of the time of `set_view` and `refresh_view`, go by the most items that the list has ever held. With one item left of a million, `set_view` took about 15 ms. To get the room back, make a new list.
 
 ## What's proved
+Views and lookups:
 - After any edits and refreshes, a view shows exactly the items that you gave a key there, each once, in the order of a stable sort. For Int keys, that's also proved to be what the standard library's filter and stable sort give.
 - A row leads to the item that it shows, and that item leads back to the same row. A hidden item has no row.
-- Each change that an insert, a push, an update or a removal reports gives the item's true rows before and after. Replaying any edit's change on a copy of the view gives the new view.
-- An update is reported as `:moved` exactly when the item is visible before and after, and its row differs.
+- `has_view` is true after `set_view`, and false after `remove_view`.
+- `size`, `get`, `position_of` and `row_of` never panic, whatever the index, and nor does `items`.
+
+Edits:
 - An edit changes only the item that it names. The others keep their values, their order and their keys.
+- An insert, a push, an update or a removal reports the item's true rows before and after, for each view. So an update is `:moved` exactly when the item is visible before and after, and its row differs.
 - A move puts its item at the new position, and never loses, repeats or alters an item. Every item keeps its visibility and its key in every view.
-- A move reports a change for each view, in order. That's `:moved`, with the item's true rows, if its row differs, and otherwise `:unchanged`. The row only differs if the item passed a visible one whose key ties with its own, so a move to the same position reports `:unchanged` for every view.
-- A view can be found by its name after `set_view`, and can't after `remove_view`.
-- An insert, a push or an update asks for its keys before it changes anything. This is proved of the helper that calls `key_of`. That nothing else calls it is only tested.
+- For each view, a move reports `:moved` with the item's true rows if its row differs, and otherwise `:unchanged`. The row only differs if the item passed a visible one whose key ties with its own.
+- If you replay an edit's change on an up-to-date copy of the view, and pass the edited item, the copy becomes the new view.
+- An insert, a push or an update has changed nothing when it asks `key_of` for the item's keys. That it doesn't ask again later is only tested.
+
+Refreshes:
 - A refresh gives its view the new keys and direction, just as `set_view` would. It leaves the list, the other views and their order alone.
 - Making a report's steps one by one takes each item that stays visible to its new row, and never removes or inserts one. The other old rows are removed, and the other new rows are inserted.
 - The steps come in the order given above. No run is empty or touches the next of its kind, and a move's two rows differ.
-- No fewer moves than a report has could put the items that stay visible in their new order.
+- A report has the fewest moves that can put the items that stay visible in their new order.
 - Replaying a report leaves each item that stays visible with its own entry, on its new row, and gives each other row the entry from `entry_for`. So a copy of the old view becomes the new view.
 - A followed selection is on the very same item, and is none exactly when that item is hidden or the row is out of range. A followed cursor goes where the table above says. Neither call ever panics.
-- The counted trees under all this stay balanced, whatever order the edits come in. Inserting into one and removing from one always end, and never panic when they're given arguments in range.
-- `size`, `get`, `position_of` and `row_of` never panic, whatever the index, and nor does `items`.
-- Finding a position in a tree, or an item's position, takes O(log n) steps, which is at most 45 for a million items. `get` does one such search at most, and a translation does two. That they do no other slow work is only tested.
+
+Speed:
+- The list and each view are kept in a tree that stays balanced, whatever order the edits come in. Adding to a tree and removing from it always end, and never panic on arguments that are in range.
+- Finding the item at a position or a row, or an item's position or row, takes O(log n) steps, which is at most 45 for a million items. `get` does one such search at most, and `position_of` and `row_of` do two. That they do no other slow work is only tested.
 
 Where the proofs stop:
-- **Types.** The edits, `set_view` and `refresh_view` are proved for `Int`, `F64`, `(Int, Text)` and `(Int, F64)` keys, NaNs included, with any number of views. The lookups and a change's `replay` are proved for `Int` items and keys, and a report's `replay` for `Int` entries. Other types run the same code, and your program proves it for them if one of its own claims relies on it.
+- **Types.** The edits, `set_view` and `refresh_view` are proved for `Int` items with `Int` or `(Int, F64)` keys, and for `Text` items with `F64` or `(Int, Text)` keys. That includes NaNs, and any number of views. The lookups are proved for `Int` items and keys, and both kinds of `replay` for `Int` entries. Other types, such as your own records, run the same code. `stet prove` in your program proves it for them only if one of your own claims relies on it.
 - **`key_of` and `entry_for`.** The proofs cover any function that doesn't edit anything or use a port. You can pass one that does, but it isn't covered.
 - **Panics.** Except where they say "never panic", the proofs are about calls that return.
 
@@ -210,7 +217,7 @@ Where the proofs stop:
 - The edits, both kinds of `replay` and the calls that add, find, refresh and remove views don't panic when they're valid. Their indexes are checked at run time.
 - An edit or a replay that's out of range panics, and so do a report's `replay` on a copy of the wrong length, `view` and `refresh_view` with an unknown name, and `set_view` with a NaN in its name. That's checked at run time, on every call, and tests/panics.tests tries each.
 - An insert, a push or an update calls `key_of` once for each view, in order, and a refresh calls it once for each item, in the list's order. `entry_for` is called once for each inserted row, from the top down.
-- Items and entries that can't be copied or compared.
+- Items that can't be copied or compared work, and so do such entries in a report's `replay`. But `items` and a change's `replay` only compile for what can be copied.
 - The three examples above. test/importer.py runs each in a program that adds the package.
 
 tests/model.tests also compares the calls with a plain List that's filtered and sorted from scratch after each step, with up to seventy views. It makes each report's steps one by one, and counts the fewest moves in another way.
