@@ -66,6 +66,28 @@ pub fn selection_after_refresh(
   list.refresh_view(name, key_of, direction).follow_selection(row)
 }
 
+// A search never turns a table around. Two items that keep their keys also keep their order.
+pub fn search_keeps_order(
+  edit list: LiveList<Int, Int, Int>,
+  name: Int,
+  key_of: fn(Int, Int) -> Int?,
+  upper_row: Int,
+  lower_row: Int,
+) {
+  claim {
+    (before, after) = ((old list).view(name), list.view(name))
+    if 0 <= upper_row < lower_row < before.size() {
+      (upper, lower) = (before.positions()[upper_row], before.positions()[lower_row])
+      if after.keys()[upper] == before.keys()[upper]
+          and after.keys()[lower] == before.keys()[lower] {
+        after.row_of(upper) is some(a) and after.row_of(lower) is some(b) and a < b
+      }
+    }
+  }
+
+  list.refresh_view(name, key_of)
+}
+
 // A copy of a view never goes stale, as long as each refresh is replayed on it.
 pub fn copy_after_refresh(
   edit list: LiveList<Text, Int, Int>,

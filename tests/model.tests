@@ -19,7 +19,7 @@ type Step =
   | move(u8, u8)
   | remove(u8)
   | set_view(u8, Direction)
-  | refresh_view(u8, u8, Direction)
+  | refresh_view(u8, u8, Direction?)
   | remove_view(u8)
 
 type Steps = List<Step> where it.size <= 100
@@ -92,8 +92,12 @@ fn Trial.take_step(edit self, step: Step, serial: Int) {
     }
     :refresh_view(pick, sorting, direction) => if not @copies.is_empty() {
       name = @copies.keys()[Int(pick) % @copies.size]
-      report = @list.refresh_view(name, (_, item) => key_of(sorting, item), direction)
-      @directions[name] = direction
+      report = match direction {
+        some(given) => @list.refresh_view(name, (_, item) => key_of(sorting, item), given)
+        none => @list.refresh_view(name, (_, item) => key_of(sorting, item))
+      }
+
+      if direction is some(given) { @directions[name] = given }
       @sortings[name] = sorting
       after = @filtered_and_sorted(name)
       expect_report(report, @copies[name], after)
