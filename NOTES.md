@@ -10,13 +10,14 @@ None.
 4. An update is reported as a move only when the item's row really changes.
 5. An edit changes only the item that I named. No other item is lost, repeated, reordered or given another key.
 6. Edits and lookups stay quick however long the list is, and whatever order the edits come in, and however far an item is moved.
-7. A refresh leaves its view just as a rebuild would, and touches neither the source, the other views nor their order.
+7. A refresh leaves its view just as a rebuild in the same direction would, and touches neither the source, the other views nor their order.
 8. Making a refresh's steps one by one, or replaying its report whole, leaves my copy identical to the view, and later edits keep it so.
 9. A refresh never removes or inserts an item that stays visible, and never reports more moves than are needed.
 10. A selection that I follow through a refresh is still on the very same item.
 11. A refresh and its replay each take O(n log n) time at most, however many rows move. Following a row takes O(log n).
 12. A move never loses, repeats or alters an item, and the other items keep their order in the source.
 13. After a move, every item has the visibility and the key that it had in every view.
+14. A view's direction changes in a refresh only when I give another.
 
 ## Other rules
 - Visibility and keys are supplied with each insert, push or update, by a function that answers with a key, or with none to hide the item.

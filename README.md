@@ -119,8 +119,8 @@ A `LiveList<Item, Name, SortKey>` holds your items, and you name its views with 
 | `move(position, new_position)` | Moves an item so that it ends up at `new_position`, and returns the changes. The items in between shift by one. Both positions must be those of existing items. |
 | `remove(position)` | Returns the item and the changes. |
 | `size()`, `get(position)`, `items()` | Reads the list. |
-| `set_view(name, key_of, direction)` | Adds a view, or filters and sorts an existing one afresh. The direction is `:ascending` unless you say `:descending`. |
-| `refresh_view(name, key_of, direction)` | Filters and sorts an existing view afresh, as `set_view` does, and returns a Report. |
+| `set_view(name, key_of, direction)` | Adds a view, or filters and sorts an existing one afresh. Either way, the direction is `:ascending` unless you say `:descending`. |
+| `refresh_view(name, key_of, direction)` | Filters and sorts an existing view afresh, as `set_view` does, and returns a Report. The view keeps its direction unless you give another, which is the view's from then on. |
 | `remove_view(name)`, `has_view(name)` | Returns whether there was such a view. |
 | `view(name)` | Borrows a view, to read it. |
 
@@ -196,7 +196,8 @@ Edits:
 - An insert, a push or an update has changed nothing when it asks `key_of` for the item's keys. That it doesn't ask again later is only tested.
 
 Refreshes:
-- A refresh gives its view the new keys and direction, just as `set_view` would. It leaves the list, the other views and their order alone.
+- A refresh gives its view the new keys, and the direction that you gave or else the one that it had, just as `set_view` would with that direction. It leaves the list, the other views and their order alone.
+- If you give a refresh no direction, two visible items that keep their keys also keep their order. That's proved for `Int` items and keys.
 - Making a report's steps one by one takes each item that stays visible to its new row, and never removes or inserts one. The other old rows are removed, and the other new rows are inserted.
 - The steps come in the order given above. No run is empty or touches the next of its kind, and a move's two rows differ.
 - A report has the fewest moves that can put the items that stay visible in their new order.

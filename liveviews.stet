@@ -290,22 +290,23 @@ pub fn LiveList.set_view(
   }
 }
 
-// Filters and sorts a view afresh, as set_view does, and reports what that did to its rows. Panics
-// if no view has this name.
+// Filters and sorts a view afresh, as set_view does, and reports what that did to its rows. The
+// view keeps its direction unless it's given one. Panics if no view has this name.
 pub fn LiveList.refresh_view(
   edit self,
   name: Name,
   key_of: fn(Name, Item) -> SortKey?,
-  direction: Direction = :ascending,
+  direction: Direction? = none,
 ) -> ignorable Report {
   claim identical(@contents(), (old self).contents())
   claim identical(@names(), (old self).names()) and @has_view(name)
   claim every index in 0..@names().size {
     if index == @index_of(name) {
       // Written with `map`, this can't be proved for a key_of that might panic, as an index can.
-      @view_at(index).direction() == direction and every position, key in @view_at(index).keys() {
-        identical(key, key_of(name, @contents()[position]))
-      }
+      @view_at(index).direction() == (direction else (old self).view_at(index).direction())
+        and every position, key in @view_at(index).keys() {
+          identical(key, key_of(name, @contents()[position]))
+        }
     } else {
       identical(@view_at(index), (old self).view_at(index))
     }
@@ -320,7 +321,8 @@ pub fn LiveList.refresh_view(
   }
 
   index = @find_view(name) else panic("the list has no view with this name")
-  rows = Rows.new(@source.order, direction, id => key_of(name, @source.item(id)))
+  new_direction = direction else @views[index].rows.direction
+  rows = Rows.new(@source.order, new_direction, id => key_of(name, @source.item(id)))
   before = replace(edit @views[index].rows, rows)
   report.between(before.order, @views[index].rows.order)
 }

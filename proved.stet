@@ -52,7 +52,7 @@ pub fn selection_after_refresh(
   edit list: LiveList<Int, Int, Int>,
   name: Int,
   key_of: fn(Int, Int) -> Int?,
-  direction: Direction,
+  direction: Direction?,
   row: Int,
 ) -> Int? {
   claim if (old list).view(name).position_of(row) is some(position) {
@@ -93,7 +93,7 @@ pub fn copy_after_refresh(
   edit list: LiveList<Text, Int, Int>,
   name: Int,
   key_of: fn(Int, Text) -> Int?,
-  direction: Direction,
+  direction: Direction?,
 ) -> List<Text> {
   claim result == list.view(name).contents()
 
@@ -159,7 +159,7 @@ pub type Step<Item: Owned, Name: Owned> =
   | move(Int, Int)
   | remove(Int)
   | set_view(Name, Direction)
-  | refresh_view(Name, Direction)
+  | refresh_view(Name, Direction?)
   | remove_view(Name)
 
 // A generic function is only proved for the types and closures that its callers give it. Nothing

@@ -92,6 +92,8 @@ fn Trial.take_step(edit self, step: Step, serial: Int) {
     }
     :refresh_view(pick, sorting, direction) => if not @copies.is_empty() {
       name = @copies.keys()[Int(pick) % @copies.size]
+
+      // Leaving the direction out, and not passing none, tries the default too.
       report = match direction {
         some(given) => @list.refresh_view(name, (_, item) => key_of(sorting, item), given)
         none => @list.refresh_view(name, (_, item) => key_of(sorting, item))

@@ -122,9 +122,7 @@ test "turning a view around leaves its ties in order" {
   var letters = tied_letters()
   expect letters.refresh_view("shown", only_d_differs, :descending).steps == [:moved(3, 0)]
   expect letters.view("shown").items() == "DABC".char_list()
-
-  // The direction is ascending again unless it's given.
-  expect letters.refresh_view("shown", only_d_differs).steps == [:moved(0, 3)]
+  expect letters.refresh_view("shown", only_d_differs, :ascending).steps == [:moved(0, 3)]
 }
 
 test "new keys in the same order take no steps, but later edits go by them" {
