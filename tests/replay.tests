@@ -1,0 +1,51 @@
+// Examples of what replaying does to a copy's entries. tests/model.tests tries generated ones.
+
+import liveviews { Changes, LiveList }
+
+type Words = LiveList<Text, Text, Text>
+
+fn by_name(_view: Text, word: Text) -> Text? { word }
+
+fn all_tied(_view: Text, _word: Text) -> Text? { "" }
+
+data Row { song: Text, is_ticked: Bool = false }
+type Playlist { songs: Words, rows: List<Row> }
+
+fn playlist_by(key_of: fn(Text, Text) -> Text?) -> Playlist {
+  var songs = Words.new()
+  songs.set_view("shown", key_of)
+  for song in ["Rain", "Blue", "Time"] { songs.push(song, key_of) }
+  rows = songs.view("shown").items().map(song => Row { song })
+  Playlist { songs, rows }
+}
+
+// This one piece of code serves every edit.
+fn Playlist.follow(edit self, changes: Changes<Text>, song: Text) {
+  for (_, change) in changes { change.replay(edit @rows, Row { song }) }
+}
+
+fn Playlist.shown(self) -> List<Text> {
+  @rows.map(row => if row.is_ticked { "[x] {row.song}" } else { row.song })
+}
+
+test "a dragged row keeps its tick" {
+  var playlist = playlist_by(all_tied)
+  playlist.rows[0].is_ticked = true
+  down = playlist.songs.move(0, 2)
+  expect down == [("shown", :moved(0, 2))]
+  playlist.follow(down, "Rain")
+  expect playlist.shown() == ["Blue", "Time", "[x] Rain"]
+
+  up = playlist.songs.move(2, 1)
+  playlist.follow(up, "Rain")
+  expect playlist.shown() == ["Blue", "[x] Rain", "Time"]
+}
+
+test "an update that changes its item's row stores a new entry there" {
+  var playlist = playlist_by(by_name)
+  for edit row in playlist.rows { row.is_ticked = true }
+  changes = playlist.songs.update(1, "Zero", by_name)
+  expect changes == [("shown", :moved(0, 2))]
+  playlist.follow(changes, "Zero")
+  expect playlist.shown() == ["[x] Rain", "[x] Time", "Zero"]
+}
