@@ -136,6 +136,45 @@ pub fn copy_after_move(
   screen
 }
 
+pub type Edit = insert(Int, Text) | push(Text) | update(Int, Text) | move(Int, Int) | remove(Int)
+
+// One piece of code replays every edit, and only an item that's new to the list gets the new entry.
+// Each of the others still has its own, which `owned` gives.
+pub fn entries_after_edit(
+  edit list: LiveList<Text, Int, Int>,
+  name: Int,
+  made: Edit,
+  key_of: fn(Int, Text) -> Int?,
+  owned: fn(Text) -> Int,
+  new_entry: Int,
+) -> List<Int> {
+  claim result.size == list.view(name).contents().size
+  claim every row, item in list.view(name).contents() {
+    result[row] == owned(item) or (made.stores(item) and result[row] == new_entry)
+  }
+
+  var screen = list.view(name).items().map(item => owned(item))
+  changes = match made {
+    :insert(position, item) => list.insert(position, item, key_of)
+    :push(item) => list.push(item, key_of)
+    :update(position, item) => list.update(position, item, key_of)
+    :move(position, new_position) => list.move(position, new_position)
+    :remove(position) => list.remove(position).1
+  }
+
+  index = changes.find_where(((other, _)) => other == name) else panic("each view has a change")
+  prove list.index_of(name) == index and (old list).index_of(name) == index
+  changes[index].1.replay(edit screen, new_entry)
+  screen
+}
+
+spec fn Edit.stores(self, item: Text) -> Bool {
+  match self {
+    :insert(_, stored) | :push(stored) | :update(_, stored) => stored == item
+    :move(_, _) | :remove(_) => false
+  }
+}
+
 // Dropping an item where it was picked up disturbs nothing.
 pub fn move_to_same_place(edit list: LiveList<Text, Int, Int>, position: Int) -> Changes<Int> {
   claim list.contents() == (old list).contents()

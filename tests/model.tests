@@ -117,9 +117,13 @@ fn Trial.take_step(edit self, step: Step, serial: Int) {
 fn Trial.follow(edit self, changes: Changes<Name>, item: Item) {
   expect changes.map(((name, _)) => name) == @copies.keys()
   for (name, change) in changes {
-    before = @copies[name].find_where(other => other.serial == item.serial)
-    after = @filtered_and_sorted(name).find(item)
-    expect describes(change, before, after)
+    (before, after) = (@copies[name], @filtered_and_sorted(name))
+    expect describes(
+      change,
+      before.find_where(other => other.serial == item.serial),
+      after.find(item),
+    )
+    expect_entries(change, before, after, item)
     change.replay(edit @copies[name], item)
   }
 }
@@ -135,8 +139,16 @@ fn Trial.follow_move(edit self, changes: Changes<Name>, item: Item) {
       expect change is :moved(_, _) and describes(change, before.find(item), after.find(item))
     }
 
+    expect_entries(change, before, after, none)
     change.replay(edit @copies[name], item)
   }
+}
+
+// Checks that only a new item gets a new entry. Each other entry says which row it came from.
+fn expect_entries(change: Change, before: [Item], after: [Item], new_item: Item?) {
+  var entries = List<Int?>.filled_by(before.size, row => row)
+  change.replay(edit entries, none)
+  expect entries == after.map(item => if item == new_item { none } else { before.find(item) })
 }
 
 fn describes(change: Change, before: Int?, after: Int?) -> Bool {
