@@ -18,6 +18,7 @@ None.
 12. A move never loses, repeats or alters an item, and the other items keep their order in the source.
 13. After a move, every item has the visibility and the key that it had in every view.
 14. A view's direction changes in a refresh only when I give another.
+15. Replaying a change never replaces or loses the entry of an item that wasn't replaced or removed.
 
 ## Other rules
 - Visibility and keys are supplied with each insert, push or update, by a function that answers with a key, or with none to hide the item.
@@ -25,8 +26,7 @@ None.
 - A list that shrinks keeps its room, so a rebuild or a refresh of a list that was once long stays costly.
 - An update of a visible item is always reported, even if the new item and its key equal the old ones. Items needn't have `==`.
 - An insert, a push or an update calls `key_of` once for each view, in the order that the views were added, and before it changes anything.
-- Ties follow the source, so moving an item past a visible one whose key ties with its own changes its row. That view reports `:moved(row, new_row)`. Any other view reports `:unchanged`, even if it shows the item.
-- Replaying `:moved` stores the entry that it's given, whichever edit reported it. To keep a row's entry through a move, I pass that entry.
+- Ties follow the source, so moving an item past a visible one whose key ties with its own changes its row. That view reports `:moved(row, new_row, is_replaced: false)`. Any other view reports `:unchanged`, even if it shows the item.
 - A view that's rebuilt by `set_view` keeps its place in the list of changes.
 - A refresh calls `key_of` once for each item, in the source's order, and before it changes anything. With an unknown name, it panics without calling it.
 - Replaying a report asks for all of its new entries before it changes the copy.

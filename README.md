@@ -99,10 +99,10 @@ fn main() {
 
   // Someone drags Rain to the end.
   for (tab, change) in songs.move(0, 2) {
-    Console.print("{tab}: {change}")  // "playlist: moved(0, 2)", and then "by_title: unchanged"
+    Console.print("{tab}: {change}")  // "playlist: moved(0, 2, false)", then "by_title: unchanged"
 
-    // Given the row's own entry, a replay keeps its tick.
-    if tab == :playlist and change is :moved(row, _) { change.replay(edit rows, copy rows[row]) }
+    // Nothing was replaced, so the row takes its own entry along.
+    if tab == :playlist { change.replay(edit rows, Row { song: "Rain" }) }
   }
 
   Console.print("{rows[2].song} {rows[2].is_ticked}")  // Rain true
@@ -130,14 +130,14 @@ A `LiveList<Item, Name, SortKey>` holds your items, and you name its views with 
 | `row_of(position)` | Returns an item's row, or none if it's hidden. |
 | `size()`, `get(row)`, `items()` | Reads the view. |
 
-The changes are a list with a `(name, change)` for each view, in the order that the views were added. `change.replay(edit copy, item)` makes one on your own List, and stores `item` on a row that's inserted, updated or moved.
+The changes are a list with a `(name, change)` for each view, in the order that the views were added. `change.replay(edit copy, item)` makes one on your own List, and stores `item` on the row of an item that was inserted or replaced.
 
 | Change | What happened to the item |
 |-|-|
 | `:inserted(row)` | It appeared on this row. |
 | `:removed(row)` | It disappeared from this row. |
 | `:updated(row)` | It was replaced, and is on the same row. |
-| `:moved(row, new_row)` | It was replaced or moved, and is on another row. `new_row` is where it is afterward. |
+| `:moved(row, new_row, is_replaced)` | It's on another row, and `new_row` is where it is afterward. `is_replaced` is true after an `update`, and false after a `move`. |
 | `:unchanged` | It wasn't in this view, and still isn't. Or it was moved, and is on the same row. |
 
 | On a Report | What it does |
@@ -189,10 +189,11 @@ Views and lookups:
 
 Edits:
 - An edit changes only the item that it names. The others keep their values, their order and their keys.
-- An insert, a push, an update or a removal reports the item's true rows before and after, for each view. So an update is `:moved` exactly when the item is visible before and after, and its row differs.
+- An insert, a push, an update or a removal reports the item's true rows before and after, for each view. So an update is `:moved` exactly when the item is visible before and after, and its row differs, and then it says that the item was replaced.
 - A move puts its item at the new position, and never loses, repeats or alters an item. Every item keeps its visibility and its key in every view.
-- For each view, a move reports `:moved` with the item's true rows if its row differs, and otherwise `:unchanged`. The row only differs if the item passed a visible one whose key ties with its own.
+- For each view, a move reports `:moved` with the item's true rows if its row differs, and otherwise `:unchanged`. It never says that the item was replaced. The row only differs if the item passed a visible one whose key ties with its own.
 - If you replay an edit's change on an up-to-date copy of the view, and pass the edited item, the copy becomes the new view.
+- Replaying a change leaves each item that wasn't replaced or removed with its own entry, even one that was dragged. That's proved for `Text` items and `Int` keys, on a copy where equal items have equal entries. That equal items are told apart is only tested.
 - An insert, a push or an update has changed nothing when it asks `key_of` for the item's keys. That it doesn't ask again later is only tested.
 
 Refreshes:

@@ -18,8 +18,8 @@ import ./internal/report
 import ./internal/rows { Rows }
 import ./internal/source { Source }
 
-// What an edit did to one view: inserted(row), removed(row), updated(row), moved(row, new_row) or
-// unchanged.
+// What an edit did to one view: inserted(row), removed(row), updated(row),
+// moved(row, new_row, is_replaced) or unchanged.
 pub type Change = change.Change
 
 // What an edit did to each view, in the order that the views were added.
@@ -193,7 +193,7 @@ pub fn LiveList.update(
 
 // Moves an item in the source, so that it ends up at new_position. The items in between each shift
 // by one. It keeps its keys, so its row only changes in a view where it passes an item that it ties
-// with. That view reports moved(row, new_row), and the others report unchanged.
+// with. That view reports moved(row, new_row, is_replaced: false), and the others report unchanged.
 pub fn LiveList.move(edit self, position: Int, new_position: Int) -> ignorable Changes<Name> {
   require 0 <= position < @size(), 0 <= new_position < @size()
   claim identical(@contents(), with_moved((old self).contents(), position, new_position))

@@ -80,11 +80,14 @@ test "an edit reports what it did to each view" {
   expect birds.update(0, "lark", bird_key)
     == [(:by_name, :updated(2)), (:by_length, :updated(1)), (:long_only, :unchanged)]
 
-  expect birds.update(0, "avocet", bird_key)
-    == [(:by_name, :moved(2, 0)), (:by_length, :moved(1, 5)), (:long_only, :inserted(0))]
+  expect birds.update(0, "avocet", bird_key) == [
+    (:by_name, :moved(2, 0, true)),
+    (:by_length, :moved(1, 5, true)),
+    (:long_only, :inserted(0)),
+  ]
 
   expect birds.update(0, "auk", bird_key)
-    == [(:by_name, :updated(0)), (:by_length, :moved(5, 0)), (:long_only, :removed(0))]
+    == [(:by_name, :updated(0)), (:by_length, :moved(5, 0, true)), (:long_only, :removed(0))]
 
   expect birds.remove(1).1
     == [(:by_name, :removed(5)), (:by_length, :removed(2)), (:long_only, :unchanged)]
@@ -94,7 +97,7 @@ test "a new key that ties with a neighbor is a move only if the source's order s
   var birds = birds_with([:by_length])
 
   // Gull comes after Tern and Swift in the source, and before Heron.
-  expect birds.update(3, "goose", bird_key) == [(:by_length, :moved(2, 3))]
+  expect birds.update(3, "goose", bird_key) == [(:by_length, :moved(2, 3, true))]
   expect birds.update(1, "swan", bird_key) == [(:by_length, :updated(2))]
 }
 

@@ -127,12 +127,7 @@ pub fn copy_after_move(
   index = changes.find_where(((other, _)) => other == name) else panic("each view has a change")
   change = changes[index].1
   prove list.index_of(name) == index and (old list).index_of(name) == index
-  if change is :moved(row, _) {
-    prove (old list).view_at(index).positions().get(row) == position
-    prove screen[row] == list.contents()[new_position]
-    change.replay(edit screen, copy screen[row])
-  }
-
+  change.replay(edit screen, "not an entry of this table")
   screen
 }
 

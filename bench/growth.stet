@@ -95,6 +95,7 @@ pub fn call_once(edit numbers: Numbers, call: WholeListCall) {
 // Each of these puts only a few items on other rows, however long the copy is.
 pub type Replay =
   | replay_short_move
+  | replay_short_drag
   | replay_update
   | replay_unchanged
   | replay_late_insert
@@ -106,7 +107,10 @@ pub fn replay_many(edit screen: List<Int>, replay: Replay) {
     row = rng.below(screen.size - few_rows)
     late_row = screen.size - 1 - rng.below(few_rows)
     change: Change = match replay {
-      :replay_short_move => :moved(row + rng.below(few_rows), row + rng.below(few_rows))
+      :replay_short_move =>
+        :moved(row + rng.below(few_rows), row + rng.below(few_rows), is_replaced: true)
+      :replay_short_drag =>
+        :moved(row + rng.below(few_rows), row + rng.below(few_rows), is_replaced: false)
       :replay_update => :updated(row)
       :replay_unchanged => :unchanged
       :replay_late_insert => :inserted(late_row)

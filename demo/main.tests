@@ -7,7 +7,7 @@ test "the screen follows each edit" {
     "Open the to-do tab",
     "  The screen shows Cook, Shop, Weed",
     "Make the third row urgent",
-    "  to_do: moved(2, 0)",
+    "  to_do: moved(2, 0, true)",
     "  by_title: updated(2)",
     "  The screen shows Weed, Cook, Shop",
     "Tick off the second row",

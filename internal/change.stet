@@ -1,13 +1,13 @@
 // What an edit of the source does to one view.
 
 pub type Change =
-  | inserted(Int)    // The item now has this row, and the later rows each move down by one.
-  | removed(Int)     // The item had this row, and the later rows each move up by one.
-  | updated(Int)     // The item was replaced, and kept this row.
-  | moved(Int, Int)  // The item was replaced or moved. It had the first row, and has the second.
-  | unchanged        // The item was hidden and still is, or it was moved and kept its row.
+  | inserted(Int)  // The item now has this row, and the later rows each move down by one.
+  | removed(Int)  // The item had this row, and the later rows each move up by one.
+  | updated(Int)  // The item was replaced, and kept this row.
+  | moved(Int, Int, is_replaced: Bool)  // The item had the first row, and has the second.
+  | unchanged  // The item was hidden and still is, or it was moved and kept its row.
 
-// Names the change, given the item's row before and after the edit.
+// Names the change, given the item's row before and after it was added, replaced or removed.
 pub fn between(before: Int?, after: Int?) -> Change {
   claim result.describes(before, after)
 
@@ -15,13 +15,17 @@ pub fn between(before: Int?, after: Int?) -> Change {
     (none, none) => :unchanged
     (none, some(row)) => :inserted(row)
     (some(row), none) => :removed(row)
-    (some(row), some(new_row)) => if row == new_row { :updated(row) } else { :moved(row, new_row) }
+    (some(row), some(new_row)) => if row == new_row {
+      :updated(row)
+    } else {
+      :moved(row, new_row, is_replaced: true)
+    }
   }
 }
 
 // Makes the same change to a copy of the view, which has to have had all the earlier ones. The item
-// is the one that was edited, or whatever the copy holds for it. It's stored on a moved row too, so
-// to keep that row's entry, pass the entry.
+// is the one that was edited, or whatever the copy holds for it. It's only stored for an item that
+// was inserted or replaced, so one that was just moved keeps its entry.
 pub fn Change.replay<T: Copy + Owned>(self, edit rows: List<T>, item: T) {
   claim @turns(old rows, item, rows)
 
@@ -29,11 +33,12 @@ pub fn Change.replay<T: Copy + Owned>(self, edit rows: List<T>, item: T) {
     :inserted(row) => rows.insert(row, item)
     :removed(row) => _ = rows.remove(row)
     :updated(row) => rows[row] = item
-    :moved(row, new_row) => {
+    :moved(row, new_row, is_replaced) => {
+      if is_replaced { rows[row] = item }
+
       // Removing the row and inserting it again would shift all the later rows too.
       edit span = rows[min(row, new_row)..=max(row, new_row)]
       if row < new_row { span.rotate_left(1) } else { span.rotate_right(1) }
-      rows[new_row] = item
     }
     :unchanged => {}
   }
@@ -47,7 +52,8 @@ pub spec fn Change.describes(self, before: Int?, after: Int?) -> Bool {
     :inserted(row) => before is none and after == row
     :removed(row) => before == row and after is none
     :updated(row) => before == row and after == row
-    :moved(row, new_row) => before == row and after == new_row and row != new_row
+    :moved(row, new_row, is_replaced) =>
+      is_replaced and before == row and after == new_row and row != new_row
     :unchanged => before is none and after is none
   }
 }
@@ -55,7 +61,8 @@ pub spec fn Change.describes(self, before: Int?, after: Int?) -> Bool {
 // The same for an item that was moved in the source, and so is neither shown, hidden nor replaced.
 pub spec fn Change.describes_move(self, before: Int?, after: Int?) -> Bool {
   match self {
-    :moved(row, new_row) => before == row and after == new_row and row != new_row
+    :moved(row, new_row, is_replaced) =>
+      not is_replaced and before == row and after == new_row and row != new_row
     :unchanged => before == after
     else => false
   }
@@ -67,10 +74,13 @@ pub spec fn Change.turns<T: Exact>(self, before: [T], item: T, after: [T]) -> Bo
     :inserted(row) => 0 <= row <= before.size and identical(after, with_inserted(before, row, item))
     :removed(row) => 0 <= row < before.size and identical(after, before.without(row))
     :updated(row) => 0 <= row < before.size and identical(after, before.with_item_at(row, item))
-    :moved(row, new_row) => {
+    :moved(row, new_row, is_replaced) => {
       0 <= row < before.size
         and 0 <= new_row < before.size
-        and identical(after, with_inserted(before.without(row), new_row, item))
+        and identical(
+          after,
+          with_inserted(before.without(row), new_row, if is_replaced { item } else { before[row] }),
+        )
     }
     :unchanged => identical(after, before)
   }

@@ -104,7 +104,7 @@ pub fn Rows.follow_move(edit self, source: CountedTree, id: Id) -> Change {
     passed != id and @order.contains(passed) and (@order.rank(passed) < new_row) == (row < new_row)
   }
 
-  if row == new_row { :unchanged } else { :moved(row, new_row) }
+  if row == new_row { :unchanged } else { :moved(row, new_row, is_replaced: false) }
 }
 
 // Puts an id on the row where it belongs, and returns that row. It has its key already.

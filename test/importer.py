@@ -9,7 +9,7 @@ from pathlib import Path
 PRINTED = [
     "to_do: removed(0)\ndone: inserted(0)\nWeed\n",
     "[inserted(0, 6)]\n[removed(1, 3)]\ntrue true\n",
-    "playlist: moved(0, 2)\nby_title: unchanged\nRain true\n",
+    "playlist: moved(0, 2, false)\nby_title: unchanged\nRain true\n",
 ]
 
 package = Path.cwd()

@@ -136,7 +136,10 @@ fn Trial.follow_move(edit self, changes: Changes<Name>, item: Item) {
     if before == after {
       expect change == :unchanged
     } else {
-      expect change is :moved(_, _) and describes(change, before.find(item), after.find(item))
+      expect change is :moved(row, new_row, false)
+        and before.find(item) == row
+        and after.find(item) == new_row
+        and row != new_row
     }
 
     expect_entries(change, before, after, none)
@@ -156,7 +159,8 @@ fn describes(change: Change, before: Int?, after: Int?) -> Bool {
     :inserted(row) => before is none and after == row
     :removed(row) => before == row and after is none
     :updated(row) => before == row and after == row
-    :moved(row, new_row) => before == row and after == new_row and row != new_row
+    :moved(row, new_row, is_replaced) =>
+      is_replaced and before == row and after == new_row and row != new_row
     :unchanged => before is none and after is none
   }
 }

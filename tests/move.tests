@@ -57,7 +57,7 @@ test "later edits go by the new positions" {
   var words = fruits()
   words.set_view("all", by_name)
   words.move(0, 2)
-  expect words.update(2, "banana", by_name) == [("all", :moved(2, 1))]
+  expect words.update(2, "banana", by_name) == [("all", :moved(2, 1, true))]
   (word, changes) = words.remove(0)
   expect word == "fig" and changes == [("all", :removed(2))]
   expect words.view("all").items() == ["apple", "banana", "plum"]
@@ -67,8 +67,9 @@ test "an item changes rows where it passes one that it ties with" {
   var words = fruits()
   words.set_view("unsorted", (_, _) => "")
   words.set_view("by initial", (_, word) => word[..1], :descending)
-  expect words.move(0, 2) == [("unsorted", :moved(0, 2)), ("by initial", :unchanged)]
-  expect words.move(3, 1) == [("unsorted", :moved(3, 1)), ("by initial", :moved(1, 0))]
+  expect words.move(0, 2) == [("unsorted", :moved(0, 2, false)), ("by initial", :unchanged)]
+  expect words.move(3, 1)
+    == [("unsorted", :moved(3, 1, false)), ("by initial", :moved(1, 0, false))]
   expect words.move(1, 1) == [("unsorted", :unchanged), ("by initial", :unchanged)]
   expect words.view("unsorted").items() == ["fig", "plum", "apple", "pear"]
   expect words.view("by initial").items() == ["plum", "pear", "fig", "apple"]
@@ -79,8 +80,8 @@ test "keys with a NaN tie with each other, and so do the two zeros" {
   var list = LiveList<Int, Text, F64>.new()
   list.set_view("all", (_, item) => keys[item], each(Direction.all))
   for item in 0..keys.size { list.push(item, (_, _) => keys[item]) }
-  expect list.move(0, 3) == [("all", :moved(2, 3))]
-  expect list.move(2, 0) == [("all", :moved(1, 0))]
+  expect list.move(0, 3) == [("all", :moved(2, 3, false))]
+  expect list.move(2, 0) == [("all", :moved(1, 0, false))]
   expect list.view("all").items() == [3, 1, 2, 0]
 }
 
@@ -90,6 +91,6 @@ test "items that can't be copied or compared can be moved" {
   var tickets = LiveList<Ticket, Text, Int>.new()
   tickets.set_view("queue", (_, _) => 0)
   for number in 0..3 { tickets.push(Ticket { number }, (_, _) => 0) }
-  expect tickets.move(2, 0) == [("queue", :moved(2, 0))]
+  expect tickets.move(2, 0) == [("queue", :moved(2, 0, false))]
   expect tickets.get(0)?.number == 2 and tickets.view("queue").get(1)?.number == 0
 }

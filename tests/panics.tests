@@ -90,7 +90,8 @@ test "a replay panics unless the copy has its row, or it inserts at the end" {
 
 test "replaying a move panics unless the copy has both of its rows" {
   (row, new_row) = (each(indexes_to_try()), each(indexes_to_try()))
-  expect replay_panics(:moved(row, new_row), 3) == not (0 <= row < 3 and 0 <= new_row < 3)
+  change: Change = :moved(row, new_row, is_replaced: each(false, true))
+  expect replay_panics(change, 3) == not (0 <= row < 3 and 0 <= new_row < 3)
 }
 
 test "view panics if its name was never given to a view, or that view was removed" {

@@ -32,7 +32,7 @@ test "a dragged row keeps its tick" {
   var playlist = playlist_by(all_tied)
   playlist.rows[0].is_ticked = true
   down = playlist.songs.move(0, 2)
-  expect down == [("shown", :moved(0, 2))]
+  expect down == [("shown", :moved(0, 2, is_replaced: false))]
   playlist.follow(down, "Rain")
   expect playlist.shown() == ["Blue", "Time", "[x] Rain"]
 
@@ -45,7 +45,7 @@ test "an update that changes its item's row stores a new entry there" {
   var playlist = playlist_by(by_name)
   for edit row in playlist.rows { row.is_ticked = true }
   changes = playlist.songs.update(1, "Zero", by_name)
-  expect changes == [("shown", :moved(0, 2))]
+  expect changes == [("shown", :moved(0, 2, is_replaced: true))]
   playlist.follow(changes, "Zero")
   expect playlist.shown() == ["[x] Rain", "[x] Time", "Zero"]
 }
