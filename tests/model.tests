@@ -147,11 +147,19 @@ fn Trial.follow_move(edit self, changes: Changes<Name>, item: Item) {
   }
 }
 
-// Checks that only a new item gets a new entry. Each other entry says which row it came from.
+// An entry says which row it came from, so an item that should keep its own can't pass with a new
+// one. It can't be copied or compared, so neither kind of replay can ask for that.
+unique type Entry { old_row: Int? }
+
+fn entries_for(items: [Item]) -> List<Entry> {
+  List.filled_by(items.size, row => Entry { old_row: row })
+}
+
+// Checks that only a new item gets a new entry.
 fn expect_entries(change: Change, before: [Item], after: [Item], new_item: Item?) {
-  var entries = List<Int?>.filled_by(before.size, row => row)
-  change.replay(edit entries, none)
-  expect entries == after.map(item => if item == new_item { none } else { before.find(item) })
+  var entries = entries_for(before)
+  change.replay(edit entries, Entry { old_row: none })
+  expect entries.map(entry => entry.old_row) == after.map(item => if item == new_item { none } else { before.find(item) })
 }
 
 fn describes(change: Change, before: Int?, after: Int?) -> Bool {
@@ -177,15 +185,14 @@ fn expect_report(report: Report, before: [Item], after: [Item]) {
     expect report.follow_selection(row) is none and report.follow_cursor(row) is none
   }
 
-  // An entry says where it came from, so a survivor can't pass with a new one.
-  var entries = List<Int?>.filled_by(before.size, row => row), asked = List<Int>()
+  var entries = entries_for(before), asked = List<Int>()
   report.replay(edit entries, row => {
     asked.push(row)
-    none
+    Entry { old_row: none }
   })
 
-  expect entries == after.map(item => before.find(item))
-  expect asked == List.filled_by(after.size, row => row).filter(row => entries[row] is none)
+  expect entries.map(entry => entry.old_row) == after.map(item => before.find(item))
+  expect asked == List.filled_by(after.size, row => row).filter(row => entries[row].old_row is none)
   expect_steps(report, before, after)
 }
 
