@@ -30,3 +30,4 @@ None.
 - A view that's rebuilt by `set_view` keeps its place in the list of changes.
 - A refresh calls `key_of` once for each item, in the source's order, and before it changes anything. With an unknown name, it panics without calling it.
 - Replaying a report asks for all of its new entries before it changes the copy.
+- Replaying a change that's out of range panics before it asks for an entry.

@@ -29,7 +29,7 @@ fn main() {
   task = Task { ..screen[0], is_done: true }
   for (tab, change) in tasks.update(position, task, key_of) {
     Console.print("{tab}: {change}")  // "to_do: removed(0)", and then "done: inserted(0)"
-    if tab == :to_do { change.replay(edit screen, task) }
+    if tab == :to_do { change.replay(edit screen, _ => task) }
   }
 
   Console.print(screen[0].title)  // Weed
@@ -101,8 +101,8 @@ fn main() {
   for (tab, change) in songs.move(0, 2) {
     Console.print("{tab}: {change}")  // "playlist: moved(0, 2, false)", then "by_title: unchanged"
 
-    // Nothing was replaced, so the row takes its own entry along.
-    if tab == :playlist { change.replay(edit rows, Row { song: "Rain" }) }
+    // Nothing was replaced, so this asks for no new Row, and the old one goes along.
+    if tab == :playlist { change.replay(edit rows, _ => Row { song: "Rain" }) }
   }
 
   Console.print("{rows[2].song} {rows[2].is_ticked}")  // Rain true
@@ -130,7 +130,7 @@ A `LiveList<Item, Name, SortKey>` holds your items, and you name its views with 
 | `row_of(position)` | Returns an item's row, or none if it's hidden. |
 | `size()`, `get(row)`, `items()` | Reads the view. |
 
-The changes are a list with a `(name, change)` for each view, in the order that the views were added. `change.replay(edit copy, item)` makes one on your own List, and stores `item` on the row of an item that was inserted or replaced.
+The changes are a list with a `(name, change)` for each view, in the order that the views were added. `change.replay(edit copy, entry_for)` makes one on your own List, whatever it holds for a row. Where it stores a new entry, it calls `entry_for` once with that entry's row, before the copy changes. That's for `:inserted`, `:updated` and a `:moved` whose item was replaced. A removal, a dragged row and `:unchanged` ask for none.
 
 | Change | What happened to the item |
 |-|-|
@@ -192,7 +192,7 @@ Edits:
 - An insert, a push, an update or a removal reports the item's true rows before and after, for each view. So an update is `:moved` exactly when the item is visible before and after, and its row differs, and then it says that the item was replaced.
 - A move puts its item at the new position, and never loses, repeats or alters an item. Every item keeps its visibility and its key in every view.
 - For each view, a move reports `:moved` with the item's true rows if its row differs, and otherwise `:unchanged`. It never says that the item was replaced. The row only differs if the item passed a visible one whose key ties with its own.
-- If you replay an edit's change on an up-to-date copy of the view, and pass the edited item, the copy becomes the new view.
+- If you replay an edit's change on an up-to-date copy of the view, and `entry_for` gives the edited item, the copy becomes the new view.
 - Replaying a change leaves each item that wasn't replaced or removed with its own entry, even one that was dragged. That's proved for `Text` items and `Int` keys, on a copy where equal items have equal entries. That equal items are told apart is only tested.
 - An insert, a push or an update has changed nothing when it asks `key_of` for the item's keys. That it doesn't ask again later is only tested.
 
@@ -218,8 +218,8 @@ Where the proofs stop:
 - How long each call takes as a whole. test/growth.py counts each call's work on a list, and on one that's 64 times as long, and fails if it more than triples (for each item, where a call visits them all). test/large.sh edits, refreshes and checks a list of a million items, and fails if turning a view around and replaying that take ten seconds, or if 100,000 moves from one end to the other do.
 - The edits, both kinds of `replay` and the calls that add, find, refresh and remove views don't panic when they're valid. Their indexes are checked at run time.
 - An edit or a replay that's out of range panics, and so do a report's `replay` on a copy of the wrong length, `view` and `refresh_view` with an unknown name, and `set_view` with a NaN in its name. That's checked at run time, on every call, and tests/panics.tests tries each.
-- An insert, a push or an update calls `key_of` once for each view, in order, and a refresh calls it once for each item, in the list's order. `entry_for` is called once for each inserted row, from the top down.
-- Items that can't be copied or compared work, and so do such entries in a report's `replay`. But `items` and a change's `replay` only compile for what can be copied.
+- An insert, a push or an update calls `key_of` once for each view, in order, and a refresh calls it once for each item, in the list's order. A report's `replay` calls `entry_for` once for each inserted row, from the top down. A change's calls it once if it stores an entry, before it drops the old one, and otherwise never.
+- Items that can't be copied or compared work, and so do such entries in both kinds of `replay`. But `items` only compiles for what can be copied.
 - The three examples above. test/importer.py runs each in a program that adds the package.
 
 tests/model.tests also compares the calls with a plain List that's filtered and sorted from scratch after each step, with up to seventy views. It makes each report's steps one by one, and counts the fewest moves in another way.

@@ -2,7 +2,7 @@
 // that share nothing with its own definition of the order.
 
 import ./internal/counted_tree { max_height }
-import ./liveviews { Changes, Direction, LiveList, Report, View }
+import ./liveviews { Change, Changes, Direction, LiveList, Report, View }
 
 // A view shows the positions that std's filter and stable sort give for the same keys.
 pub fn filter_then_sort(view: View<Int, Int>, keys: [Int?], is_descending: Bool) -> List<Int> {
@@ -127,7 +127,7 @@ pub fn copy_after_move(
   index = changes.find_where(((other, _)) => other == name) else panic("each view has a change")
   change = changes[index].1
   prove list.index_of(name) == index and (old list).index_of(name) == index
-  change.replay(edit screen, "not an entry of this table")
+  change.replay(edit screen, _ => "not an entry of this table")
   screen
 }
 
@@ -159,7 +159,7 @@ pub fn entries_after_edit(
 
   index = changes.find_where(((other, _)) => other == name) else panic("each view has a change")
   prove list.index_of(name) == index and (old list).index_of(name) == index
-  changes[index].1.replay(edit screen, new_entry)
+  changes[index].1.replay(edit screen, _ => new_entry)
   screen
 }
 
@@ -178,9 +178,13 @@ pub fn move_to_same_place(edit list: LiveList<Text, Int, Int>, position: Int) ->
   list.move(position, position)
 }
 
-// Nothing calls this, so its entry_for stands for any function at all.
+// Nothing calls these two, so their entry_for stands for any function at all.
 pub fn with_any_entries(report: Report, edit screen: List<Int>, entry_for: fn(Int) -> Int) {
   report.replay(edit screen, entry_for)
+}
+
+pub fn with_any_entry(change: Change, edit screen: List<Int>, entry_for: fn(Int) -> Int) {
+  change.replay(edit screen, entry_for)
 }
 
 // A walk up or down a tree is limited by max_height, so that has to be small.

@@ -117,7 +117,7 @@ pub fn replay_many(edit screen: List<Int>, replay: Replay) {
       :replay_late_remove => :removed(late_row)
     }
 
-    change.replay(edit screen, n)
+    change.replay(edit screen, _ => n)
   }
 }
 

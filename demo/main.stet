@@ -20,7 +20,7 @@ fn key_of(tab: Tab, task: Task) -> SortKey? {
 fn show(edit screen: List<Task>, task: Task, changes: Changes<Tab>) {
   for (tab, change) in changes {
     Console.print("  {tab}: {change}")
-    if tab == :to_do { change.replay(edit screen, task) }
+    if tab == :to_do { change.replay(edit screen, _ => task) }
   }
 
   print_screen(screen)

@@ -23,24 +23,38 @@ pub fn between(before: Int?, after: Int?) -> Change {
   }
 }
 
-// Makes the same change to a copy of the view, which has to have had all the earlier ones. The item
-// is the one that was edited, or whatever the copy holds for it. It's only stored for an item that
-// was inserted or replaced, so one that was just moved keeps its entry.
-pub fn Change.replay<T: Copy + Owned>(self, edit rows: List<T>, item: T) {
-  claim @turns(old rows, item, rows)
+// Makes the same change to a copy of the view, whatever it holds for a row. The copy has to have
+// had all the earlier changes and reports. If the item is new or was replaced, and is visible,
+// entry_for is given its row, before the copy changes. An item that was only moved keeps its entry.
+pub fn Change.replay<T: Owned>(self, edit rows: List<T>, entry_for: fn(Int) -> T) {
+  require @fits(rows.size)
+  claim match self {
+    :inserted(row) | :updated(row) | :moved(_, row, true) => @turns(old rows, entry_for(row), rows)
+    else => every unused: T { @turns(old rows, unused, rows) }
+  }
 
   match self {
-    :inserted(row) => rows.insert(row, item)
+    :inserted(row) => rows.insert(row, entry_for(row))
     :removed(row) => _ = rows.remove(row)
-    :updated(row) => rows[row] = item
+    :updated(row) => rows[row] = entry_for(row)
     :moved(row, new_row, is_replaced) => {
-      if is_replaced { rows[row] = item }
+      if is_replaced { rows[row] = entry_for(new_row) }
 
       // Removing the row and inserting it again would shift all the later rows too.
       edit span = rows[min(row, new_row)..=max(row, new_row)]
       if row < new_row { span.rotate_left(1) } else { span.rotate_right(1) }
     }
     :unchanged => {}
+  }
+}
+
+// A replay tests this first, so that it never asks for an entry that it can't store.
+fn Change.fits(self, size: Int) -> Bool {
+  match self {
+    :inserted(row) => 0 <= row <= size
+    :removed(row) | :updated(row) => 0 <= row < size
+    :moved(row, new_row, _) => 0 <= row < size and 0 <= new_row < size
+    :unchanged => true
   }
 }
 

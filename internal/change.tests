@@ -1,6 +1,6 @@
 fn after(change: Change) -> List<Int> {
   var rows: List<Int> = [10, 20, 30]
-  change.replay(edit rows, 99)
+  change.replay(edit rows, _ => 99)
   rows
 }
 

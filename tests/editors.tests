@@ -2,7 +2,9 @@
 
 import liveviews { Changes, LiveList }
 
-port Desk { note(event: Str) }
+port Desk {
+  note(event: Str)
+}
 
 shared type FakeDesk { events: List<Text> = [] }
 
@@ -27,20 +29,37 @@ fn with_p(_view: Text, word: Text) -> Text? {
   if word.contains("p") { word } else { none }
 }
 
+fn by_initial(_view: Text, word: Text) -> Text? { word[..1] }
+
 // This one piece of code serves every edit.
-fn Table.follow(edit self, changes: Changes<Text>, word: Text) -> Changes<Text> {
-  for (_, change) in changes { change.replay(edit @editors, open(word)) }
+fn Table.follow(edit self, changes: Changes<Text>) -> Changes<Text> {
+  view = @words.view("shown")
+  for (_, change) in changes {
+    change.replay(edit @editors, row => open(view.get(row) else panic("the view has this row")))
+  }
+
   changes
 }
 
 test "an editor is only opened for a row that stores it, and is closed once" {
   var table = Table {}
   table.words.set_view("shown", with_p)
-  expect table.follow(table.words.push("pear", with_p), "pear") == [("shown", :inserted(0))]
-  expect table.follow(table.words.push("fig", with_p), "fig") == [("shown", :unchanged)]
-  expect table.follow(table.words.push("plum", with_p), "plum") == [("shown", :inserted(1))]
-  expect table.follow(table.words.update(0, "peach", with_p), "peach") == [("shown", :updated(0))]
-  expect table.follow(table.words.remove(2).1, "plum") == [("shown", :removed(1))]
+  expect table.follow(table.words.push("pear", with_p)) == [("shown", :inserted(0))]
+  expect table.follow(table.words.push("fig", with_p)) == [("shown", :unchanged)]
+  expect table.follow(table.words.push("plum", with_p)) == [("shown", :inserted(1))]
+  expect table.follow(table.words.update(0, "peach", with_p)) == [("shown", :updated(0))]
+  expect table.follow(table.words.remove(2).1) == [("shown", :removed(1))]
   expect table.editors.map(editor => editor.word) == ["peach"]
   expect Desk.events == ["open pear", "open plum", "open peach", "close pear", "close plum"]
+}
+
+test "an update that changes rows opens its editor before it closes one, and a drag does neither" {
+  var table = Table {}
+  table.words.set_view("shown", by_initial)
+  for word in ["apple", "pear", "plum"] { _ = table.follow(table.words.push(word, by_initial)) }
+  expect table.follow(table.words.update(0, "quince", by_initial))
+    == [("shown", :moved(0, 2, is_replaced: true))]
+  expect table.follow(table.words.move(1, 2)) == [("shown", :moved(0, 1, is_replaced: false))]
+  expect table.editors.map(editor => editor.word) == ["plum", "pear", "quince"]
+  expect Desk.events == ["open apple", "open pear", "open plum", "open quince", "close apple"]
 }

@@ -124,7 +124,7 @@ fn Trial.follow(edit self, changes: Changes<Name>, item: Item) {
       after.find(item),
     )
     expect_entries(change, before, after, item)
-    change.replay(edit @copies[name], item)
+    change.replay(edit @copies[name], _ => item)
   }
 }
 
@@ -143,7 +143,7 @@ fn Trial.follow_move(edit self, changes: Changes<Name>, item: Item) {
     }
 
     expect_entries(change, before, after, none)
-    change.replay(edit @copies[name], item)
+    change.replay(edit @copies[name], _ => item)
   }
 }
 
@@ -155,11 +155,22 @@ fn entries_for(items: [Item]) -> List<Entry> {
   List.filled_by(items.size, row => Entry { old_row: row })
 }
 
+fn new_entry(edit asked: List<Int>, row: Int) -> Entry {
+  asked.push(row)
+  Entry { old_row: none }
+}
+
+fn new_rows_of(entries: [Entry]) -> List<Int> {
+  List.filled_by(entries.size, row => row).filter(row => entries[row].old_row is none)
+}
+
 // Checks that only a new item gets a new entry.
 fn expect_entries(change: Change, before: [Item], after: [Item], new_item: Item?) {
-  var entries = entries_for(before)
-  change.replay(edit entries, Entry { old_row: none })
-  expect entries.map(entry => entry.old_row) == after.map(item => if item == new_item { none } else { before.find(item) })
+  var entries = entries_for(before), asked = List<Int>()
+  change.replay(edit entries, row => new_entry(edit asked, row))
+  expect entries.map(entry => entry.old_row)
+    == after.map(item => if item == new_item { none } else { before.find(item) })
+  expect asked == new_rows_of(entries)
 }
 
 fn describes(change: Change, before: Int?, after: Int?) -> Bool {
@@ -186,13 +197,9 @@ fn expect_report(report: Report, before: [Item], after: [Item]) {
   }
 
   var entries = entries_for(before), asked = List<Int>()
-  report.replay(edit entries, row => {
-    asked.push(row)
-    Entry { old_row: none }
-  })
-
+  report.replay(edit entries, row => new_entry(edit asked, row))
   expect entries.map(entry => entry.old_row) == after.map(item => before.find(item))
-  expect asked == List.filled_by(after.size, row => row).filter(row => entries[row].old_row is none)
+  expect asked == new_rows_of(entries)
   expect_steps(report, before, after)
 }
 

@@ -74,7 +74,7 @@ test "move panics unless both of its positions are in the list" {
 fn replay_panics(change: Change, size: Int) -> Bool {
   outcome = panic_of(() => {
     var rows = List.filled(size, 0)
-    change.replay(edit rows, 1)
+    change.replay(edit rows, _ => 1)
   })
 
   outcome is not none
@@ -92,6 +92,17 @@ test "replaying a move panics unless the copy has both of its rows" {
   (row, new_row) = (each(indexes_to_try()), each(indexes_to_try()))
   change: Change = :moved(row, new_row, is_replaced: each(false, true))
   expect replay_panics(change, 3) == not (0 <= row < 3 and 0 <= new_row < 3)
+}
+
+test "a replay that's out of range panics before it asks for an entry" {
+  row = each(-1, 4)
+  change = each(Change.inserted(row), :updated(row), :moved(row, 0, true), :moved(0, row, true))
+  outcome = panic_of(() => {
+    var rows = List.filled(3, 0)
+    change.replay(edit rows, _ => panic("it was asked"))
+  })
+
+  expect outcome == "Requires"
 }
 
 test "view panics if its name was never given to a view, or that view was removed" {

@@ -9,7 +9,7 @@ fn by_name(_view: Text, word: Text) -> Text? { word }
 fn all_tied(_view: Text, _word: Text) -> Text? { "" }
 
 data Row { song: Text, is_ticked: Bool = false }
-type Playlist { songs: Words, rows: List<Row> }
+type Playlist { songs: Words, rows: List<Row>, asked: List<Int> = [] }
 
 fn playlist_by(key_of: fn(Text, Text) -> Text?) -> Playlist {
   var songs = Words.new()
@@ -20,8 +20,14 @@ fn playlist_by(key_of: fn(Text, Text) -> Text?) -> Playlist {
 }
 
 // This one piece of code serves every edit.
-fn Playlist.follow(edit self, changes: Changes<Text>, song: Text) {
-  for (_, change) in changes { change.replay(edit @rows, Row { song }) }
+fn Playlist.follow(edit self, changes: Changes<Text>) {
+  view = @songs.view("shown")
+  for (_, change) in changes {
+    change.replay(edit @rows, row => {
+      @asked.push(row)
+      Row { song: view.get(row) else panic("the view has this row") }
+    })
+  }
 }
 
 fn Playlist.shown(self) -> List<Text> {
@@ -33,12 +39,13 @@ test "a dragged row keeps its tick" {
   playlist.rows[0].is_ticked = true
   down = playlist.songs.move(0, 2)
   expect down == [("shown", :moved(0, 2, is_replaced: false))]
-  playlist.follow(down, "Rain")
+  playlist.follow(down)
   expect playlist.shown() == ["Blue", "Time", "[x] Rain"]
 
   up = playlist.songs.move(2, 1)
-  playlist.follow(up, "Rain")
+  playlist.follow(up)
   expect playlist.shown() == ["Blue", "[x] Rain", "Time"]
+  expect playlist.asked.is_empty()
 }
 
 test "an update that changes its item's row stores a new entry there" {
@@ -46,6 +53,7 @@ test "an update that changes its item's row stores a new entry there" {
   for edit row in playlist.rows { row.is_ticked = true }
   changes = playlist.songs.update(1, "Zero", by_name)
   expect changes == [("shown", :moved(0, 2, is_replaced: true))]
-  playlist.follow(changes, "Zero")
+  playlist.follow(changes)
   expect playlist.shown() == ["[x] Rain", "[x] Time", "Zero"]
+  expect playlist.asked == [2]
 }
