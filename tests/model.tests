@@ -1,6 +1,6 @@
 // Runs a LiveList beside a plain List, which is filtered and sorted from scratch after every step.
 
-import liveviews { Change, Changes, Direction, LiveList, Report }
+import liveviews { Change, Changes, Direction, LiveList, Report, View }
 
 type Name = Int
 
@@ -24,12 +24,19 @@ type Step =
 
 type Steps = List<Step> where it.size <= 100
 
+// A change or a report that waits to be replayed, with the items for its new entries.
+type Pending = edited(Change, Item) | refreshed(Report, Map<Int, Item>)
+
+// A view as it was when it was last built, and all that has been reported about it since.
+type Backlog { first_copy: List<Item>, pending: List<Pending> = [] }
+
 // Each copy is only ever changed by replaying what the list reported.
 type Trial {
   list: LiveList<Item, Name, Int> = LiveList.new(),
   name_count: Int = 3,  // With few names, steps often meet in one view.
   model: List<Item> = [],
   copies: Map<Name, List<Item>> = Map(),
+  backlogs: Map<Name, Backlog> = Map(),
   directions: Map<Name, Direction> = Map(),
   sortings: Map<Name, Int> = Map(),  // A view's sorting is its name, until it's refreshed.
 }
@@ -89,6 +96,7 @@ fn Trial.take_step(edit self, step: Step, serial: Int) {
       @directions[name] = direction
       @sortings[name] = name
       @copies[name] = @list.view(name).items()
+      @backlogs[name] = Backlog { first_copy: @copies[name] }
     }
     :refresh_view(pick, sorting, direction) => if not @copies.is_empty() {
       name = @copies.keys()[Int(pick) % @copies.size]
@@ -104,6 +112,7 @@ fn Trial.take_step(edit self, step: Step, serial: Int) {
       after = @filtered_and_sorted(name)
       expect_report(report, @copies[name], after)
       report.replay(edit @copies[name], row => after[row])
+      @backlogs[name].pending.push(:refreshed(report, new_items(report, @list.view(name))))
     }
     :remove_view(pick) => {
       name = Int(pick) % @name_count
@@ -125,6 +134,7 @@ fn Trial.follow(edit self, changes: Changes<Name>, item: Item) {
     )
     expect_entries(change, before, after, item)
     change.replay(edit @copies[name], _ => item)
+    @backlogs[name].pending.push(:edited(change, item))
   }
 }
 
@@ -144,6 +154,7 @@ fn Trial.follow_move(edit self, changes: Changes<Name>, item: Item) {
 
     expect_entries(change, before, after, none)
     change.replay(edit @copies[name], _ => item)
+    @backlogs[name].pending.push(:edited(change, item))
   }
 }
 
@@ -266,10 +277,39 @@ fn Trial.expect_agreement(self) {
   }
 }
 
+// Reads the items of a report's inserted rows, as README.md says to do straight after the refresh.
+fn new_items(report: Report, view: View<Item, Int>) -> Map<Int, Item> {
+  var items = Map<Int, Item>()
+  for step in report.steps {
+    :inserted(first, count) = step else continue
+    for row in first..first + count {
+      items[row] = view.get(row) else panic("the view has this row")
+    }
+  }
+
+  items
+}
+
+// Replays each view's whole backlog, now that all the later edits have been made.
+fn Trial.expect_late_agreement(self) {
+  for name in @copies.keys() {
+    var screen = copy @backlogs[name].first_copy
+    for pending in @backlogs[name].pending {
+      match pending {
+        :edited(change, item) => change.replay(edit screen, _ => item)
+        :refreshed(report, items) => report.replay(edit screen, row => items[row])
+      }
+    }
+
+    expect screen == @filtered_and_sorted(name)
+  }
+}
+
 test "views, their copies and the reported changes agree with the model" (steps: Steps) {
   var trial = Trial {}
   trial.run(:set_view(0, :ascending), 0)
   for serial, step in steps { trial.run(step, serial) }
+  trial.expect_late_agreement()
 }
 
 type FewSteps = List<Step> where it.size <= 20
@@ -282,6 +322,7 @@ test "they agree with seventy views" (steps: FewSteps) {
   }
 
   for serial, step in steps { trial.run(step, serial) }
+  trial.expect_late_agreement()
 }
 
 test "they agree for every update of every list of three items" {

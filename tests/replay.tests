@@ -57,3 +57,19 @@ test "an update that changes its item's row stores a new entry there" {
   expect playlist.shown() == ["[x] Rain", "[x] Time", "Zero"]
   expect playlist.asked == [2]
 }
+
+test "a report can wait, if its new rows' items are read before the next edit" {
+  var fruits = Words.new()
+  for fruit in ["fig", "pear", "apple"] { fruits.push(fruit, by_name) }
+  fruits.set_view("shown", (_, fruit) => if fruit == "apple" { none } else { fruit })
+  var screen = fruits.view("shown").items()
+
+  report = fruits.refresh_view("shown", by_name)
+  expect report.steps == [:inserted(0, 1)]
+  inserted: Text = fruits.view("shown").get(0) else panic("the view has this row")
+  changes = fruits.push("acai", by_name)
+
+  report.replay(edit screen, _ => inserted)
+  for (_, change) in changes { change.replay(edit screen, _ => "acai") }
+  expect screen == ["acai", "apple", "fig", "pear"]
+}
