@@ -29,5 +29,6 @@ None.
 - Ties follow the source, so moving an item past a visible one whose key ties with its own changes its row. That view reports `:moved(row, new_row, is_replaced: false)`. Any other view reports `:unchanged`, even if it shows the item.
 - A view that's rebuilt by `set_view` keeps its place in the list of changes.
 - A refresh calls `key_of` once for each item, in the source's order, and before it changes anything. With an unknown name, it panics without calling it.
+- A change's `entry_for` is given a row, as a report's is. That row too is only the view's until the next edit, refresh or rebuild.
 - Replaying a report asks for all of its new entries before it changes the copy.
 - Replaying a change that's out of range panics before it asks for an entry.

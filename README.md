@@ -51,6 +51,8 @@ type Table { fruits: LiveList<Text, Text, Text>, rows: List<Row> = [], cursor: I
 fn Table.search(edit self, query: Str) {
   report =
     @fruits.refresh_view("found", (_, name) => if name.contains(query) { name } else { none })
+
+  // This reads the new rows from the view, so it has to come before the next edit.
   view = @fruits.view("found")
   report.replay(edit @rows, row => Row { fruit: view.get(row) else panic("the view has this row") })
   if @cursor is some(row) { @cursor = report.follow_cursor(row) }
@@ -109,6 +111,45 @@ fn main() {
 }
 ```
 
+## Replaying later
+A report names its new rows, but doesn't hold their items. To keep one for the next redraw, read those items straight after the refresh, and keep them with it. Keep a change with its edited item in the same way, and put both in one queue, so that they stay in order.
+
+```stet
+import me/liveviews { Change, LiveList, Report }
+
+type Pending = refreshed(Report, Map<Int, Text>) | edited(Change, Text)
+
+fn main() {
+  var fruits = LiveList<Text, Text, Text>.new(), queue = List<Pending>()
+  for name in ["fig", "pear", "apple"] { fruits.push(name, (_, _) => none) }
+  fruits.set_view("found", (_, name) => if name == "apple" { none } else { name })
+  var screen = fruits.view("found").items()  // fig, pear
+
+  // The inserted rows are read now, since the push below puts another item on row 0.
+  report = fruits.refresh_view("found", (_, name) => name)
+  var new_items = Map<Int, Text>()
+  for step in report.steps {
+    :inserted(first_row, count) = step else continue
+    for row in first_row..first_row + count {
+      new_items[row] = fruits.view("found").get(row) else panic("the view has this row")
+    }
+  }
+
+  queue.push(:refreshed(report, new_items))
+  for (_, change) in fruits.push("acai", (_, name) => name) { queue.push(:edited(change, "acai")) }
+
+  // The redraw doesn't read the view at all.
+  for pending in take queue {
+    match pending {
+      :refreshed(kept, items) => kept.replay(edit screen, row => items[row])
+      :edited(change, item) => change.replay(edit screen, _ => item)
+    }
+  }
+
+  Console.print(screen.join(", "))  // acai, apple, fig, pear
+}
+```
+
 ## The calls
 A `LiveList<Item, Name, SortKey>` holds your items, and you name its views with any type that has `==`. A *position* is an index into the list, and a *row* is an index into a view. Both start at 0.
 
@@ -147,7 +188,9 @@ The changes are a list with a `(name, change)` for each view, in the order that 
 | `follow_selection(old_row)` | Returns the item's new row, or none if it's now hidden. |
 | `follow_cursor(old_row)` | The same, but a hidden item gives way to the first one below it, in the old order, that's still visible, or else to the nearest one above it. It's none if no old item is still visible. |
 
-The steps come in this order, and each one's rows are counted after the steps before it. Neighboring rows always make one run. A report stays the same after later edits.
+The steps come in this order, and each one's rows are counted after the steps before it. Neighboring rows always make one run.
+
+A report stays the same after later edits, but its new rows are the view's just after its refresh. So read their items before the next edit, refresh or rebuild, or you may silently get other items. The same goes for the row that a change gives to `entry_for`. To keep either for later, keep those items with it, as in [Replaying later](#replaying-later).
 
 | Step | What happened |
 |-|-|
@@ -202,7 +245,7 @@ Refreshes:
 - Making a report's steps one by one takes each item that stays visible to its new row, and never removes or inserts one. The other old rows are removed, and the other new rows are inserted.
 - The steps come in the order given above. No run is empty or touches the next of its kind, and a move's two rows differ.
 - A report has the fewest moves that can put the items that stay visible in their new order.
-- Replaying a report leaves each item that stays visible with its own entry, on its new row, and gives each other row the entry from `entry_for`. So a copy of the old view becomes the new view.
+- Replaying a report leaves each item that stays visible with its own entry, on its new row, and gives each other row the entry from `entry_for`. So a copy of the old view becomes the new view, if `entry_for` gives the items that were on those rows just after the refresh.
 - A followed selection is on the very same item, and is none exactly when that item is hidden or the row is out of range. A followed cursor goes where the table above says. Neither call ever panics.
 
 Speed:
@@ -220,6 +263,7 @@ Where the proofs stop:
 - An edit or a replay that's out of range panics, and so do a report's `replay` on a copy of the wrong length, `view` and `refresh_view` with an unknown name, and `set_view` with a NaN in its name. That's checked at run time, on every call, and tests/panics.tests tries each.
 - An insert, a push or an update calls `key_of` once for each view, in order, and a refresh calls it once for each item, in the list's order. A report's `replay` calls `entry_for` once for each inserted row, from the top down. A change's calls it once if it stores an entry, before it drops the old one, and otherwise never.
 - Items that can't be copied or compared work, and so do such entries in both kinds of `replay`. But `items` only compiles for what can be copied.
-- The three examples above. test/importer.py runs each in a program that adds the package.
+- Changes and reports that are kept with their items can be replayed after any later edits.
+- The four examples above. test/importer.py runs each in a program that adds the package.
 
 tests/model.tests also compares the calls with a plain List that's filtered and sorted from scratch after each step, with up to seventy views. It makes each report's steps one by one, and counts the fewest moves in another way.

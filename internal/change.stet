@@ -26,6 +26,7 @@ pub fn between(before: Int?, after: Int?) -> Change {
 // Makes the same change to a copy of the view, whatever it holds for a row. The copy has to have
 // had all the earlier changes and reports. If the item is new or was replaced, and is visible,
 // entry_for is given its row, before the copy changes. An item that was only moved keeps its entry.
+// The row is the view's just after this edit, so its item has to be read before the next one.
 pub fn Change.replay<T: Owned>(self, edit rows: List<T>, entry_for: fn(Int) -> T) {
   require @fits(rows.size)
   claim match self {

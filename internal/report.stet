@@ -79,7 +79,8 @@ fn steps_between(new_rows: [Size?], old_rows: [Size?], survivors: [Size]) -> Lis
 
 // Brings a copy of the view up to date, whatever it holds for a row. An item that's still visible
 // keeps its entry. entry_for is given each inserted row, from the top down, before the copy
-// changes.
+// changes. Those rows are the view's just after the refresh, so their items have to be read before
+// the next edit.
 pub fn Report.replay<T: Owned>(self, edit rows: List<T>, entry_for: fn(Int) -> T) {
   require rows.size == @new_rows.size
   claim rows.size == @new_size()

@@ -10,6 +10,7 @@ PRINTED = [
     "to_do: removed(0)\ndone: inserted(0)\nWeed\n",
     "[inserted(0, 6)]\n[removed(1, 3)]\ntrue true\n",
     "playlist: moved(0, 2, false)\nby_title: unchanged\nRain true\n",
+    "acai, apple, fig, pear\n",
 ]
 
 package = Path.cwd()
