@@ -6,7 +6,7 @@ None.
 ## Rules that must always hold
 1. A view shows exactly my visible items, each once, in the order of their keys. Items whose keys tie are in the order of the source.
 2. A row leads to the source item that it shows, and that item leads back to the same row. A hidden item has no row.
-3. If I replay the reported changes on my copy of a view, the copy stays identical to the view.
+3. Replaying every change and report of a view once, in order, keeps my copy identical to the view.
 4. An update is reported as a move only when the item's row really changes.
 5. An edit changes only the item that I named. No other item is lost, repeated, reordered or given another key.
 6. Edits and lookups stay quick however long the list is, and whatever order the edits come in, and however far an item is moved.

@@ -73,3 +73,18 @@ test "a report can wait, if its new rows' items are read before the next edit" {
   for (_, change) in changes { change.replay(edit screen, _ => "acai") }
   expect screen == ["acai", "apple", "fig", "pear"]
 }
+
+test "a skipped change can go unnoticed, and copying the view again mends it" {
+  var fruits = Words.new()
+  fruits.set_view("shown", by_name)
+  for fruit in ["fig", "pear", "plum"] { fruits.push(fruit, by_name) }
+  var screen = fruits.view("shown").items()
+
+  fruits.push("apple", by_name)
+  for (_, change) in fruits.remove(0).1 { change.replay(edit screen, _ => panic("it was asked")) }
+  expect screen == ["fig", "plum"]
+
+  screen = fruits.view("shown").items()
+  for (_, change) in fruits.push("kiwi", by_name) { change.replay(edit screen, _ => "kiwi") }
+  expect screen == ["apple", "kiwi", "pear", "plum"]
+}
