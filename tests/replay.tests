@@ -58,6 +58,18 @@ test "an update that changes its item's row stores a new entry there" {
   expect playlist.asked == [2]
 }
 
+test "equal items each keep their own entry" {
+  var playlist = playlist_by(all_tied)
+  playlist.rows[0].is_ticked = true
+  playlist.follow(playlist.songs.insert(0, "Rain", all_tied))
+  playlist.follow(playlist.songs.update(2, "Rain", all_tied))
+  expect playlist.shown() == ["Rain", "[x] Rain", "Rain", "Time"]
+  playlist.follow(playlist.songs.move(1, 2))
+  expect playlist.shown() == ["Rain", "Rain", "[x] Rain", "Time"]
+  playlist.follow(playlist.songs.remove(0).1)
+  expect playlist.shown() == ["Rain", "[x] Rain", "Time"]
+}
+
 test "a report can wait, if its new rows' items are read before the next edit" {
   var fruits = Words.new()
   for fruit in ["fig", "pear", "apple"] { fruits.push(fruit, by_name) }
