@@ -173,7 +173,7 @@ A `LiveList<Item, Name, SortKey>` holds your items, and you name its views with 
 | `row_of(position)` | Returns an item's row, or none if it's hidden. |
 | `size()`, `get(row)`, `items()` | Reads the view. |
 
-The changes are a list with a `(name, change)` for each view, in the order that the views were added. `change.replay(edit copy, entry_for)` makes one on your own List, whatever it holds for a row. Where it stores a new entry, it calls `entry_for` once with that entry's row, before the copy changes. That's for `:inserted`, `:updated` and a `:moved` whose item was replaced. A removal, a dragged row and `:unchanged` ask for none. Replay every change and report of a view once, in order, since a slip may go unnoticed, and spoils the copy until you make it again.
+The changes are a list with a `(name, change)` for each view, in the order that the views were added. A view keeps its place there when it is rebuilt. `change.replay(edit copy, entry_for)` makes one on your own List, whatever it holds for a row. Where it stores a new entry, it calls `entry_for` once with that entry's row, before the copy changes. That's for `:inserted`, `:updated` and a `:moved` whose item was replaced. A removal, a dragged row and `:unchanged` ask for none. Replay every change and report of a view once, in order, since a slip may go unnoticed, and spoils the copy until you make it again.
 
 | Change | What happened to the item |
 |-|-|
