@@ -1,3 +1,5 @@
+import ./tests/helpers { Ticket }
+
 type Tab = by_name | by_length | long_only
 
 type Birds = LiveList<Text, Tab, (Int, Text)>
@@ -156,8 +158,6 @@ test "refresh_view asks once about each item, even a hidden one, and only for it
   birds.refresh_view(name, (tab, bird) => logged_key(edit asked, tab, bird))
   expect asked == birds.items().map(bird => (name, bird))
 }
-
-unique type Ticket { number: Int }
 
 test "items needn't be copied or compared, and an update with the same key is still reported" {
   var tickets = LiveList<Ticket, Text, Int>.new()

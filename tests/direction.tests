@@ -1,18 +1,9 @@
 // Examples of which way a view goes after a refresh. tests/model.tests tries generated ones.
 
-import liveviews { LiveList }
-
-type Words = LiveList<Text, Text, Text>
-
-fn by_name(_view: Text, word: Text) -> Text? { word }
-
-fn with_p(_view: Text, word: Text) -> Text? {
-  if word.contains("p") { word } else { none }
-}
+import ./helpers { Letters, Words, by_name, only_d_differs, with_p, words_of }
 
 fn descending_fruits() -> Words {
-  var words = Words.new()
-  for word in ["pear", "fig", "plum"] { words.push(word, by_name) }
+  var words = words_of(["pear", "fig", "plum"])
   words.set_view("shown", by_name, :descending)
   words
 }
@@ -40,12 +31,8 @@ test "a direction that's given lasts through refreshes, but a rebuild without on
   expect words.view("shown").items() == ["fig", "pear", "plum"]
 }
 
-fn only_d_differs(_view: Text, letter: Char) -> Int? {
-  if letter == 'D' { 2 } else { 1 }
-}
-
 test "each view keeps its own direction, even while it shows nothing" {
-  var letters = LiveList<Char, Text, Int>.new()
+  var letters = Letters.new()
   for letter in "ABCD".chars { letters.push(letter, only_d_differs) }
   letters.set_view("first", only_d_differs, :descending)
   letters.set_view("second", only_d_differs, :ascending)

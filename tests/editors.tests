@@ -1,6 +1,8 @@
 // Replays changes on a copy that holds open editors, which can't be copied.
 
-import liveviews { Changes, LiveList }
+import liveviews { Changes }
+
+import ./helpers { Words, by_initial, with_p }
 
 port Desk {
   note(event: Str)
@@ -23,13 +25,7 @@ fn open(word: Str) -> Editor {
 
 fn close(word: Str) { Desk.note("close {word}") }
 
-type Table { words: LiveList<Text, Text, Text> = LiveList.new(), editors: List<Editor> = [] }
-
-fn with_p(_view: Text, word: Text) -> Text? {
-  if word.contains("p") { word } else { none }
-}
-
-fn by_initial(_view: Text, word: Text) -> Text? { word[..1] }
+type Table { words: Words = Words.new(), editors: List<Editor> = [] }
 
 // This one piece of code serves every edit.
 fn Table.follow(edit self, changes: Changes<Text>) -> Changes<Text> {

@@ -2,15 +2,9 @@
 
 import liveviews { Direction, LiveList }
 
-type Words = LiveList<Text, Text, Text>
+import ./helpers { Ticket, Words, all_tied, by_initial, by_name, with_p, words_of }
 
-fn by_name(_view: Text, word: Text) -> Text? { word }
-
-fn fruits() -> Words {
-  var words = Words.new()
-  for word in ["pear", "fig", "apple", "plum"] { words.push(word, by_name) }
-  words
-}
+fn four_fruits() -> Words { words_of(["pear", "fig", "apple", "plum"]) }
 
 fn positions_in(words: Words, name: Text) -> List<Int?> {
   view = words.view(name)
@@ -18,7 +12,7 @@ fn positions_in(words: Words, name: Text) -> List<Int?> {
 }
 
 test "an item ends up at its new position, and those in between make room" {
-  var words = fruits()
+  var words = four_fruits()
   expect words.move(0, 2).is_empty()
   expect words.items() == ["fig", "apple", "pear", "plum"]
   words.move(3, 0)
@@ -28,7 +22,7 @@ test "an item ends up at its new position, and those in between make room" {
 }
 
 test "a view without ties is unchanged, but its rows lead to the new positions" {
-  var words = fruits(), asked = 0
+  var words = four_fruits(), asked = 0
   words.set_view("all", (_, word) => {
     asked += 1
     word
@@ -42,8 +36,8 @@ test "a view without ties is unchanged, but its rows lead to the new positions" 
 }
 
 test "an item stays hidden where it was hidden, and each view is reported in order" {
-  var words = fruits()
-  words.set_view("with p", (_, word) => if word.contains("p") { word } else { none })
+  var words = four_fruits()
+  words.set_view("with p", with_p)
   words.set_view("backward", by_name, :descending)
   expect words.move(1, 3) == [("with p", :unchanged), ("backward", :unchanged)]
   expect words.items() == ["pear", "apple", "plum", "fig"]
@@ -54,7 +48,7 @@ test "an item stays hidden where it was hidden, and each view is reported in ord
 }
 
 test "later edits go by the new positions" {
-  var words = fruits()
+  var words = four_fruits()
   words.set_view("all", by_name)
   words.move(0, 2)
   expect words.update(2, "banana", by_name) == [("all", :moved(2, 1, true))]
@@ -64,9 +58,9 @@ test "later edits go by the new positions" {
 }
 
 test "an item changes rows where it passes one that it ties with" {
-  var words = fruits()
-  words.set_view("unsorted", (_, _) => "")
-  words.set_view("by initial", (_, word) => word[..1], :descending)
+  var words = four_fruits()
+  words.set_view("unsorted", all_tied)
+  words.set_view("by initial", by_initial, :descending)
   expect words.move(0, 2) == [("unsorted", :moved(0, 2, false)), ("by initial", :unchanged)]
   expect words.move(3, 1)
     == [("unsorted", :moved(3, 1, false)), ("by initial", :moved(1, 0, false))]
@@ -84,8 +78,6 @@ test "keys with a NaN tie with each other, and so do the two zeros" {
   expect list.move(2, 0) == [("all", :moved(1, 0, false))]
   expect list.view("all").items() == [3, 1, 2, 0]
 }
-
-unique type Ticket { number: Int }
 
 test "items that can't be copied or compared can be moved" {
   var tickets = LiveList<Ticket, Text, Int>.new()

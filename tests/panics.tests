@@ -6,14 +6,12 @@ import runtime
 import sim
 import tasks
 
-type Birds = LiveList<Text, Text, Int>
+import ./helpers { Words, by_name }
 
-fn by_length(_name: Text, bird: Text) -> Int? { bird.size }
-
-fn birds_of(size: Int) -> Birds {
-  var birds = Birds.new()
-  birds.set_view("by length", by_length)
-  for bird in ["tern", "swift", "owl", "gull"][..size] { birds.push(bird, by_length) }
+fn birds_of(size: Int) -> Words {
+  var birds = Words.new()
+  birds.set_view("shown", by_name)
+  for bird in ["tern", "swift", "owl", "gull"][..size] { birds.push(bird, by_name) }
   birds
 }
 
@@ -34,7 +32,7 @@ test "insert panics unless its position is in the list or at its end" {
   (size, position) = (each(0, 3), each(indexes_to_try()))
   outcome = panic_of(() => {
     var birds = birds_of(size)
-    birds.insert(position, "wren", by_length)
+    birds.insert(position, "wren", by_name)
   })
 
   expect outcome == if 0 <= position <= size { none } else { "Requires" }
@@ -44,7 +42,7 @@ test "update panics unless its position is in the list" {
   (size, position) = (each(0, 3), each(indexes_to_try()))
   outcome = panic_of(() => {
     var birds = birds_of(size)
-    birds.update(position, "wren", by_length)
+    birds.update(position, "wren", by_name)
   })
 
   expect outcome == if 0 <= position < size { none } else { "Requires" }
@@ -106,27 +104,27 @@ test "a replay that's out of range panics before it asks for an entry" {
 }
 
 test "view panics if its name was never given to a view, or that view was removed" {
-  name = each("by length", "unknown", "removed")
+  name = each("shown", "unknown", "removed")
   outcome = panic_of(() => {
     var birds = birds_of(3)
-    birds.set_view("removed", by_length)
+    birds.set_view("removed", by_name)
     birds.remove_view("removed")
     _ = birds.view(name)
   })
 
-  expect outcome == if name == "by length" { none } else { "the list has no view with this name" }
+  expect outcome == if name == "shown" { none } else { "the list has no view with this name" }
 }
 
 test "refresh_view panics if no view has its name" {
-  name = each("by length", "unknown", "removed")
+  name = each("shown", "unknown", "removed")
   outcome = panic_of(() => {
     var birds = birds_of(3)
-    birds.set_view("removed", by_length)
+    birds.set_view("removed", by_name)
     birds.remove_view("removed")
-    birds.refresh_view(name, (_, _) => if name == "by length" { 0 } else { panic("it was asked") })
+    birds.refresh_view(name, (_, _) => if name == "shown" { "" } else { panic("it was asked") })
   })
 
-  expect outcome == if name == "by length" { none } else { "the list has no view with this name" }
+  expect outcome == if name == "shown" { none } else { "the list has no view with this name" }
 }
 
 test "replaying a report panics at once unless the copy has the view's old length" {
@@ -134,7 +132,7 @@ test "replaying a report panics at once unless the copy has the view's old lengt
   outcome = panic_of(() => {
     var birds = birds_of(size), rows = List.filled(copy_size, 0)
     birds.push("wren", (_, _) => none)
-    report = birds.refresh_view("by length", by_length)
+    report = birds.refresh_view("shown", by_name)
     report.replay(edit rows, _ => if copy_size == size { 1 } else { panic("it was asked") })
   })
 

@@ -2,12 +2,12 @@
 
 import liveviews { LiveList, Report }
 
-type Words = LiveList<Text, Text, Text>
+import ./helpers { Letters, Ticket, Words, by_name, letters_of, only_d_differs, show }
 
-fn fruits() -> Words {
+fn six_fruits() -> Words {
   var words = Words.new()
-  words.set_view("shown", (_, word) => word)
-  for word in ["pear", "fig", "apple", "plum", "kiwi", "lime"] { words.push(word, (_, _) => word) }
+  words.set_view("shown", by_name)
+  for word in ["pear", "fig", "apple", "plum", "kiwi", "lime"] { words.push(word, by_name) }
 
   words
 }
@@ -16,22 +16,8 @@ fn search(edit words: Words, query: Str) -> Report {
   words.refresh_view("shown", (_, word) => if word.contains(query) { word } else { none })
 }
 
-type Letters = LiveList<Char, Text, Int>
-
-// A list of these letters, whose view shows some of them, in the order that they have in `shown`.
-fn letters_of(source: Str, shown: Str) -> Letters {
-  var letters = Letters.new()
-  for letter in source.chars { letters.push(letter, (_, _) => none) }
-  letters.set_view("shown", (_, letter) => shown.char_list().find(letter))
-  letters
-}
-
-fn show(edit letters: Letters, shown: Str) -> Report {
-  letters.refresh_view("shown", (_, letter) => shown.char_list().find(letter))
-}
-
 test "a search hides a run of rows, and clearing it brings them back" {
-  var words = fruits()
+  var words = six_fruits()
   report = search(edit words, "p")
   expect words.view("shown").items() == ["apple", "pear", "plum"]
   expect report.steps == [:removed(1, 3)]
@@ -46,7 +32,7 @@ test "a search hides a run of rows, and clearing it brings them back" {
 }
 
 test "a search can hide rows at both ends, and the next can replace them" {
-  var words = fruits()
+  var words = six_fruits()
   with_i = search(edit words, "i")
   expect words.view("shown").items() == ["fig", "kiwi", "lime"]
   expect with_i.steps == [:removed(4, 2), :removed(0, 1)]
@@ -79,16 +65,14 @@ test "one refresh can remove, move and insert" {
   expect asked == [1] and screen == "cfdea".char_list()
 }
 
-unique type Widget { number: Int }
-
 test "neither the items nor a copy's entries need be copied or compared" {
-  var list = LiveList<Widget, Text, Int>.new()
-  for number in 0..3 { list.push(Widget { number }, (_, _) => none) }
+  var list = LiveList<Ticket, Text, Int>.new()
+  for number in 0..3 { list.push(Ticket { number }, (_, _) => none) }
   list.set_view("shown", (_, item) => if item.number < 2 { item.number } else { none })
-  var screen = List.filled_by(2, row => Widget { number: 10 + row })
+  var screen = List.filled_by(2, row => Ticket { number: 10 + row })
   report = list.refresh_view("shown", (_, item) => item.number, :descending)
-  report.replay(edit screen, row => Widget { number: 20 + row })
-  expect screen.map(widget => widget.number) == [20, 11, 10]
+  report.replay(edit screen, row => Ticket { number: 20 + row })
+  expect screen.map(ticket => ticket.number) == [20, 11, 10]
 }
 
 test "a copy's entries may be none" {
@@ -112,10 +96,6 @@ fn tied_letters() -> Letters {
   var letters = letters_of("ABCD", "")
   letters.set_view("shown", only_d_differs)
   letters
-}
-
-fn only_d_differs(_name: Text, letter: Char) -> Int? {
-  if letter == 'D' { 2 } else { 1 }
 }
 
 test "turning a view around leaves its ties in order" {
@@ -178,8 +158,8 @@ test "a report stays the same after later edits" {
 
 test "hiding everything leaves the source and the other views alone" {
   var words = Words.new()
-  for name in ["first", "second"] { words.set_view(name, (_, word) => word) }
-  for _ in 0..3 { words.push("fig", (_, word) => word) }
+  for name in ["first", "second"] { words.set_view(name, by_name) }
+  for _ in 0..3 { words.push("fig", by_name) }
   report = words.refresh_view("first", (_, _) => none)
   expect report.steps == [:removed(0, 3)]
   for row in 0..3 {

@@ -1,12 +1,8 @@
 // Examples of what replaying does to a copy's entries. tests/model.tests tries generated ones.
 
-import liveviews { Changes, LiveList }
+import liveviews { Changes }
 
-type Words = LiveList<Text, Text, Text>
-
-fn by_name(_view: Text, word: Text) -> Text? { word }
-
-fn all_tied(_view: Text, _word: Text) -> Text? { "" }
+import ./helpers { Words, all_tied, by_name, words_of }
 
 data Row { song: Text, is_ticked: Bool = false }
 type Playlist { songs: Words, rows: List<Row>, asked: List<Int> = [] }
@@ -71,8 +67,7 @@ test "equal items each keep their own entry" {
 }
 
 test "a report can wait, if its new rows' items are read before the next edit" {
-  var fruits = Words.new()
-  for fruit in ["fig", "pear", "apple"] { fruits.push(fruit, by_name) }
+  var fruits = words_of(["fig", "pear", "apple"])
   fruits.set_view("shown", (_, fruit) => if fruit == "apple" { none } else { fruit })
   var screen = fruits.view("shown").items()
 
