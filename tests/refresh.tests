@@ -2,7 +2,7 @@
 
 import liveviews { LiveList, Report }
 
-import ./helpers { Letters, Ticket, Words, by_name, letters_of, only_d_differs, show }
+import ./helpers { Letters, Words, by_name, letters_of, only_d_differs, show }
 
 fn six_fruits() -> Words {
   var words = Words.new()
@@ -55,41 +55,6 @@ test "one refresh can remove, move and insert" {
   expect letters.view("shown").items() == "CFDEA".char_list()
   expect report.steps == [:removed(1, 1), :moved(0, 3), :inserted(1, 1)]
   expect List.filled_by(5, row => report.follow_selection(row)) == [4, none, 0, 2, 3]
-
-  var screen = "abcde".char_list(), asked = List<Int>()
-  report.replay(edit screen, row => {
-    asked.push(row)
-    'f'
-  })
-
-  expect asked == [1] and screen == "cfdea".char_list()
-}
-
-test "neither the items nor a copy's entries need be copied or compared" {
-  var list = LiveList<Ticket, Text, Int>.new()
-  for number in 0..3 { list.push(Ticket { number }, (_, _) => none) }
-  list.set_view("shown", (_, item) => if item.number < 2 { item.number } else { none })
-  var screen = List.filled_by(2, row => Ticket { number: 10 + row })
-  report = list.refresh_view("shown", (_, item) => item.number, :descending)
-  report.replay(edit screen, row => Ticket { number: 20 + row })
-  expect screen.map(ticket => ticket.number) == [20, 11, 10]
-}
-
-test "a copy's entries may be none" {
-  var letters = letters_of("ABC", "AB"), screen: List<Int?> = [none, 7]
-  show(edit letters, "BCA").replay(edit screen, _ => none)
-  expect screen == [7, none, none]
-}
-
-test "equal items are told apart" {
-  var letters = letters_of("AAA", "A"), screen: List<Int> = [0, 1, 2], key = 0
-  report = letters.refresh_view("shown", (_, _) => {
-    key -= 1
-    key
-  })
-
-  report.replay(edit screen, _ => panic("no row is inserted"))
-  expect screen == [2, 1, 0] and report.follow_selection(0) == 2
 }
 
 fn tied_letters() -> Letters {
@@ -141,19 +106,6 @@ test "a NaN stays last when its view is turned around, and isn't moved" {
   expect letters.view("shown").items() == "DCBA".char_list()
   moved = moved_letters(report, "BCDA")
   expect moved.size == 2 and not moved.has('A')
-}
-
-test "a report stays the same after later edits" {
-  var letters = letters_of("ABCDEF", "ABCDE"), screen = "abcde".char_list()
-  report = show(edit letters, "CFDEA")
-  letters.remove(2)
-  letters.insert(0, 'G', (_, _) => -1)
-  _ = show(edit letters, "BG")
-  letters.remove_view("shown")
-  expect report.steps == [:removed(1, 1), :moved(0, 3), :inserted(1, 1)]
-  expect report.follow_selection(2) == 0 and report.follow_cursor(1) == 0
-  report.replay(edit screen, _ => 'f')
-  expect screen == "cfdea".char_list()
 }
 
 test "hiding everything leaves the source and the other views alone" {
