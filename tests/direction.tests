@@ -1,6 +1,17 @@
-// Examples of which way a view goes after a refresh. tests/model.tests tries generated ones.
+// Which way a view goes, and what turning it around does.
 
-import ./helpers { Letters, Words, by_name, only_d_differs, with_p, words_of }
+import liveviews { LiveList }
+import ./helpers {
+  Letters, Words, bird_key, birds_with, by_name, moved_letters, only_d_differs, tied_letters,
+  with_p, words_of,
+}
+
+test "a descending view reverses the keys, but not the ties" {
+  var birds = birds_with([])
+  birds.set_view(:by_length, bird_key, :descending)
+  birds.push("wren", bird_key)
+  expect birds.view(:by_length).items() == ["swift", "heron", "tern", "gull", "wren", "owl"]
+}
 
 fn descending_fruits() -> Words {
   var words = words_of(["pear", "fig", "plum"])
@@ -40,4 +51,24 @@ test "each view keeps its own direction, even while it shows nothing" {
   for name in ["first", "second"] { letters.refresh_view(name, only_d_differs) }
   expect letters.view("first").items() == "DABC".char_list()
   expect letters.view("second").items() == "ABCD".char_list()
+}
+
+test "turning a view around leaves its ties in order" {
+  var letters = tied_letters()
+  expect letters.refresh_view("shown", only_d_differs, :descending).steps == [:moved(3, 0)]
+  expect letters.view("shown").items() == "DABC".char_list()
+  expect letters.refresh_view("shown", only_d_differs, :ascending).steps == [:moved(0, 3)]
+}
+
+test "a NaN stays last when its view is turned around, and isn't moved" {
+  keys = Map.of_pairs([('A', 0.0 / 0.0), ('B', 1.0), ('C', 2.0), ('D', 3.0)])
+  var letters = LiveList<Char, Text, F64>.new()
+  for letter in keys.keys() { letters.push(letter, (_, _) => none) }
+  letters.set_view("shown", (_, letter) => keys[letter])
+  expect letters.view("shown").items() == "BCDA".char_list()
+
+  report = letters.refresh_view("shown", (_, letter) => keys[letter], :descending)
+  expect letters.view("shown").items() == "DCBA".char_list()
+  moved = moved_letters(report, "BCDA")
+  expect moved.size == 2 and not moved.has('A')
 }

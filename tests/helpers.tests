@@ -40,5 +40,46 @@ pub fn only_d_differs(_view: Text, letter: Char) -> Int? {
   if letter == 'D' { 2 } else { 1 }
 }
 
+pub fn tied_letters() -> Letters {
+  var letters = letters_of("ABCD", "")
+  letters.set_view("shown", only_d_differs)
+  letters
+}
+
+// The letters that a report moves, in order. It has to have no other kind of step.
+pub fn moved_letters(report: Report, before: Str) -> List<Char> {
+  var screen = before.char_list()
+  report.steps.map(step => {
+    :moved(row, new_row) = step else panic("every step is a move")
+    letter = screen.remove(row)
+    screen.insert(new_row, letter)
+    letter
+  })
+}
+
+pub type Tab = by_name | by_length | long_only
+
+pub type Birds = LiveList<Text, Tab, (Int, Text)>
+
+pub fn bird_key(tab: Tab, bird: Text) -> (Int, Text)? {
+  match tab {
+    :by_name => (0, bird)
+    :by_length => (bird.size, "")
+    :long_only => if bird.size > 4 { (0, "") } else { none }
+  }
+}
+
+pub fn logged_key(edit asked: List<(Tab, Text)>, tab: Tab, bird: Text) -> (Int, Text)? {
+  asked.push((tab, bird))
+  bird_key(tab, bird)
+}
+
+pub fn birds_with(tabs: [Tab]) -> Birds {
+  var birds = Birds.new()
+  for bird in ["tern", "swift", "owl", "gull", "heron"] { birds.push(bird, bird_key) }
+  for tab in tabs { birds.set_view(tab, bird_key) }
+  birds
+}
+
 // An item or an entry that can't be copied or compared.
 pub unique type Ticket { pub number: Int }

@@ -1,7 +1,6 @@
-// Examples of what a move does. tests/model.tests tries generated ones.
+// What a move does, and the changes that it reports.
 
 import liveviews { Direction, LiveList }
-
 import ./helpers { Ticket, Words, all_tied, by_initial, by_name, with_p, words_of }
 
 fn four_fruits() -> Words { words_of(["pear", "fig", "apple", "plum"]) }

@@ -5,7 +5,6 @@ import liveviews { Change, LiveList }
 import runtime
 import sim
 import tasks
-
 import ./helpers { Words, by_name }
 
 fn birds_of(size: Int) -> Words {

@@ -1,8 +1,10 @@
-// Examples of what a refresh reports. tests/model.tests tries generated ones.
+// What a refresh does and reports, and where it takes a selection or a cursor.
 
-import liveviews { LiveList, Report }
-
-import ./helpers { Letters, Words, by_name, letters_of, only_d_differs, show }
+import liveviews { Report }
+import ./helpers {
+  Tab, Words, bird_key, birds_with, by_name, letters_of, logged_key, moved_letters, show,
+  tied_letters,
+}
 
 fn six_fruits() -> Words {
   var words = Words.new()
@@ -57,19 +59,6 @@ test "one refresh can remove, move and insert" {
   expect List.filled_by(5, row => report.follow_selection(row)) == [4, none, 0, 2, 3]
 }
 
-fn tied_letters() -> Letters {
-  var letters = letters_of("ABCD", "")
-  letters.set_view("shown", only_d_differs)
-  letters
-}
-
-test "turning a view around leaves its ties in order" {
-  var letters = tied_letters()
-  expect letters.refresh_view("shown", only_d_differs, :descending).steps == [:moved(3, 0)]
-  expect letters.view("shown").items() == "DABC".char_list()
-  expect letters.refresh_view("shown", only_d_differs, :ascending).steps == [:moved(0, 3)]
-}
-
 test "new keys in the same order take no steps, but later edits go by them" {
   var letters = tied_letters()
   report = letters.refresh_view("shown", (_, letter) => if letter == 'D' { 20 } else { 10 })
@@ -77,35 +66,11 @@ test "new keys in the same order take no steps, but later edits go by them" {
   expect letters.push('E', (_, _) => 15) == [("shown", :inserted(3))]
 }
 
-// The letters that a report moves, in order. It has to have no other kind of step.
-fn moved_letters(report: Report, before: Str) -> List<Char> {
-  var screen = before.char_list()
-  report.steps.map(step => {
-    :moved(row, new_row) = step else panic("every step is a move")
-    letter = screen.remove(row)
-    screen.insert(new_row, letter)
-    letter
-  })
-}
-
 test "an item that ends where it began is moved, if that saves moves" {
   var letters = letters_of("ABXCD", "ABXCD")
   report = show(edit letters, "CDXAB")
   moved = moved_letters(report, "ABXCD")
   expect moved.size == 3 and moved.has('X') and report.follow_selection(2) == 2
-}
-
-test "a NaN stays last when its view is turned around, and isn't moved" {
-  keys = Map.of_pairs([('A', 0.0 / 0.0), ('B', 1.0), ('C', 2.0), ('D', 3.0)])
-  var letters = LiveList<Char, Text, F64>.new()
-  for letter in keys.keys() { letters.push(letter, (_, _) => none) }
-  letters.set_view("shown", (_, letter) => keys[letter])
-  expect letters.view("shown").items() == "BCDA".char_list()
-
-  report = letters.refresh_view("shown", (_, letter) => keys[letter], :descending)
-  expect letters.view("shown").items() == "DCBA".char_list()
-  moved = moved_letters(report, "BCDA")
-  expect moved.size == 2 and not moved.has('A')
 }
 
 test "hiding everything leaves the source and the other views alone" {
@@ -119,4 +84,12 @@ test "hiding everything leaves the source and the other views alone" {
   }
 
   expect words.remove(1).1 == [("first", :unchanged), ("second", :removed(1))]
+}
+
+test "refresh_view asks once about each item, even a hidden one, and only for its own view" {
+  var birds = birds_with([:long_only, :by_name]), asked = List<(Tab, Text)>()
+  birds.insert(1, "kite", bird_key)
+  name = each(Tab.long_only, Tab.by_name)
+  birds.refresh_view(name, (tab, bird) => logged_key(edit asked, tab, bird))
+  expect asked == birds.items().map(bird => (name, bird))
 }
