@@ -83,3 +83,18 @@ pub fn birds_with(tabs: [Tab]) -> Birds {
 
 // An item or an entry that can't be copied or compared.
 pub unique type Ticket { pub number: Int }
+
+// An entry says which row it came from, so an item that should keep its own can't pass with a new
+// one. It can't be copied or compared, so neither kind of replay can ask for that.
+pub unique type Entry { pub old_row: Int? }
+
+pub fn entries_for(size: Int) -> List<Entry> { List.filled_by(size, row => Entry { old_row: row }) }
+
+pub fn new_entry(edit asked: List<Int>, row: Int) -> Entry {
+  asked.push(row)
+  Entry { old_row: none }
+}
+
+pub fn new_rows_of(entries: [Entry]) -> List<Int> {
+  List.filled_by(entries.size, row => row).filter(row => entries[row].old_row is none)
+}

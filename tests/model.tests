@@ -1,6 +1,8 @@
 // Runs a LiveList beside a plain List, which is filtered and sorted from scratch after every step.
 
 import liveviews { Change, Changes, Direction, LiveList, Report, View }
+import ./helpers { entries_for, new_entry, new_rows_of }
+import ./report_checker { expect_report }
 
 type Name = Int
 
@@ -110,7 +112,7 @@ fn Trial.take_step(edit self, step: Step, serial: Int) {
       if direction is some(given) { @directions[name] = given }
       @sortings[name] = sorting
       after = @filtered_and_sorted(name)
-      expect_report(report, @copies[name], after)
+      expect_report(report, @copies[name].map(item => item.serial), after.map(item => item.serial))
       report.replay(edit @copies[name], row => after[row])
       @backlogs[name].pending.push(:refreshed(report, new_items(report, @list.view(name))))
     }
@@ -158,26 +160,9 @@ fn Trial.follow_move(edit self, changes: Changes<Name>, item: Item) {
   }
 }
 
-// An entry says which row it came from, so an item that should keep its own can't pass with a new
-// one. It can't be copied or compared, so neither kind of replay can ask for that.
-unique type Entry { old_row: Int? }
-
-fn entries_for(items: [Item]) -> List<Entry> {
-  List.filled_by(items.size, row => Entry { old_row: row })
-}
-
-fn new_entry(edit asked: List<Int>, row: Int) -> Entry {
-  asked.push(row)
-  Entry { old_row: none }
-}
-
-fn new_rows_of(entries: [Entry]) -> List<Int> {
-  List.filled_by(entries.size, row => row).filter(row => entries[row].old_row is none)
-}
-
 // Checks that only a new item gets a new entry.
 fn expect_entries(change: Change, before: [Item], after: [Item], new_item: Item?) {
-  var entries = entries_for(before), asked = List<Int>()
+  var entries = entries_for(before.size), asked = List<Int>()
   change.replay(edit entries, row => new_entry(edit asked, row))
   expect entries.map(entry => entry.old_row)
     == after.map(item => if item == new_item { none } else { before.find(item) })
@@ -193,71 +178,6 @@ fn describes(change: Change, before: Int?, after: Int?) -> Bool {
       is_replaced and before == row and after == new_row and row != new_row
     :unchanged => before is none and after is none
   }
-}
-
-// Checks a report against the items that the model's view showed, and those that it shows now.
-fn expect_report(report: Report, before: [Item], after: [Item]) {
-  for row, item in before {
-    expect report.follow_selection(row) == after.find(item)
-    candidates = before[row..].list() + before[..row].reversed()
-    expect report.follow_cursor(row) == candidates.filter_map(other => after.find(other)).first()
-  }
-
-  for row in [-1, before.size] {
-    expect report.follow_selection(row) is none and report.follow_cursor(row) is none
-  }
-
-  var entries = entries_for(before), asked = List<Int>()
-  report.replay(edit entries, row => new_entry(edit asked, row))
-  expect entries.map(entry => entry.old_row) == after.map(item => before.find(item))
-  expect asked == new_rows_of(entries)
-  expect_steps(report, before, after)
-}
-
-// Makes a report's steps one by one, and checks each against the rules for its kind.
-fn expect_steps(report: Report, before: [Item], after: [Item]) {
-  var rows = before.list(), moves = 0
-  for step in report.steps {
-    match step {
-      :removed(first, count) => {
-        expect count > 0 and not rows[first..first + count].any(item => after.has(item))
-        rows.remove_range(first, first + count)
-      }
-      :moved(row, new_row) => {
-        expect row != new_row and before.has(rows[row]) and after.has(rows[row])
-        item = rows.remove(row)
-        rows.insert(new_row, item)
-        moves += 1
-      }
-      :inserted(first, count) => {
-        expect count > 0 and not after[first..first + count].any(item => before.has(item))
-        rows.replace_range(first, first, after[first..first + count].list())
-      }
-    }
-  }
-
-  expect rows == after
-  expect moves == before.count(item => after.has(item)) - most_in_same_order(before, after)
-  for at in 1..report.steps.size {
-    expect match (report.steps[at - 1], report.steps[at]) {
-      (:removed(lower, _), :removed(first, count)) => first + count < lower
-      (:inserted(first, count), :inserted(lower, _)) => first + count < lower
-      (:inserted(_, _), _) | (_, :removed(_, _)) => false
-      else => true
-    }
-  }
-}
-
-// The length of a longest common subsequence, by the textbook's table.
-fn most_in_same_order(before: [Item], after: [Item]) -> Int {
-  var most = List.filled(before.size + 1, List.filled(after.size + 1, 0))
-  for i, a in before {
-    for j, b in after {
-      most[i + 1][j + 1] = if a == b { most[i][j] + 1 } else { max(most[i][j + 1], most[i + 1][j]) }
-    }
-  }
-
-  most[before.size][after.size]
 }
 
 fn Trial.expect_agreement(self) {
@@ -340,25 +260,4 @@ test "they agree for every move in every list of four items" {
   }
 
   trial.run(:move(each(0, 1, 2, 3), each(0, 1, 2, 3)), 4)
-}
-
-// Refreshes a view of one item for each pair, from the pair's first key to its second.
-fn expect_refresh(keys: [(u8?, u8?)]) {
-  var list = LiveList<Item, Name, u8>.new()
-  for serial in 0..keys.size { list.push(Item { serial, keys: [none; 3] }, (_, _) => none) }
-  list.set_view(0, (_, item) => keys[item.serial].0)
-  before = list.view(0).items()
-  report = list.refresh_view(0, (_, item) => keys[item.serial].1)
-  after = list.view(0).items()
-  list.set_view(0, (_, item) => keys[item.serial].1)
-  expect list.view(0).items() == after
-  expect_report(report, before, after)
-}
-
-test "a report agrees with the model when many rows change places" (keys: [(u8?, u8?); 40]) {
-  expect_refresh(keys)
-}
-
-test "it agrees for every refresh of four items" {
-  expect_refresh(List<(u8?, u8?)>.filled_by(4, _ => (each(none, 0), each(none, 0, 1, 2, 3))))
 }
