@@ -84,7 +84,7 @@ fn Trial.take_step(edit self, step: Step, serial: Int) {
       (position, new_position) = (Int(pick) % @model.size, Int(new_pick) % @model.size)
       item = @model.remove(position)
       @model.insert(new_position, item)
-      @follow_move(@list.move(position, new_position), item)
+      @follow(@list.move(position, new_position), item, is_move: true)
     }
     :remove(pick) => if not @model.is_empty() {
       position = Int(pick) % @model.size
@@ -125,36 +125,16 @@ fn Trial.take_step(edit self, step: Step, serial: Int) {
 }
 
 // Checks each change against where the model had the item and where it has it now, and replays it.
-fn Trial.follow(edit self, changes: Changes<Name>, item: Item) {
+fn Trial.follow(edit self, changes: Changes<Name>, item: Item, is_move: Bool = false) {
   expect changes.map(((name, _)) => name) == @copies.keys()
   for (name, change) in changes {
     (before, after) = (@copies[name], @filtered_and_sorted(name))
-    expect describes(
-      change,
-      before.find_where(other => other.serial == item.serial),
-      after.find(item),
-    )
-    expect_entries(change, before, after, item)
-    change.replay(edit @copies[name], _ => item)
-    @backlogs[name].pending.push(:edited(change, item))
-  }
-}
+    old_row = before.find_where(other => other.serial == item.serial)
+    expect is_true_change(change, old_row, after.find(item), is_move)
 
-// The same for a move, which has to be reported just where the model's view is different.
-fn Trial.follow_move(edit self, changes: Changes<Name>, item: Item) {
-  expect changes.map(((name, _)) => name) == @copies.keys()
-  for (name, change) in changes {
-    (before, after) = (@copies[name], @filtered_and_sorted(name))
-    if before == after {
-      expect change == :unchanged
-    } else {
-      expect change is :moved(row, new_row, false)
-        and before.find(item) == row
-        and after.find(item) == new_row
-        and row != new_row
-    }
-
-    expect_entries(change, before, after, none)
+    // A move has to be reported just where the model's view is different.
+    if is_move { expect (change == :unchanged) == (before == after) }
+    expect_entries(change, before, after, if is_move { none } else { item })
     change.replay(edit @copies[name], _ => item)
     @backlogs[name].pending.push(:edited(change, item))
   }
@@ -169,14 +149,14 @@ fn expect_entries(change: Change, before: [Item], after: [Item], new_item: Item?
   expect asked == new_rows_of(entries)
 }
 
-fn describes(change: Change, before: Int?, after: Int?) -> Bool {
+fn is_true_change(change: Change, before: Int?, after: Int?, is_move: Bool) -> Bool {
   match change {
-    :inserted(row) => before is none and after == row
-    :removed(row) => before == row and after is none
-    :updated(row) => before == row and after == row
+    :inserted(row) => not is_move and before is none and after == row
+    :removed(row) => not is_move and before == row and after is none
+    :updated(row) => not is_move and before == row and after == row
     :moved(row, new_row, is_replaced) =>
-      is_replaced and before == row and after == new_row and row != new_row
-    :unchanged => before is none and after is none
+      is_replaced != is_move and before == row and after == new_row and row != new_row
+    :unchanged => before == after and (is_move or before is none)
   }
 }
 
