@@ -72,3 +72,16 @@ test "a NaN stays last when its view is turned around, and isn't moved" {
   moved = moved_letters(report, "BCDA")
   expect moved.size == 2 and not moved.has('A')
 }
+
+test "turning an empty list's view around takes no steps, but later edits go by it" {
+  var words = Words.new(), screen = List<Text>()
+  words.set_view("shown", by_name, :ascending)
+  report = words.refresh_view("shown", by_name, :descending)
+  expect report.steps.is_empty()
+  expect report.follow_selection(0) is none and report.follow_cursor(0) is none
+  report.replay(edit screen, _ => panic("it was asked"))
+  expect screen.is_empty()
+  for word in ["fig", "pear"] {
+    expect words.push(word, by_name) == [("shown", :inserted(0))]
+  }
+}

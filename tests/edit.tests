@@ -1,7 +1,9 @@
 // What an insert, a push, an update or a removal does, and the changes that it reports.
 
 import liveviews { LiveList }
-import ./helpers { Birds, Tab, Ticket, bird_key, birds_with, logged_key }
+import ./helpers {
+  Birds, Tab, Ticket, all_tied, bird_key, birds_with, logged_key, with_p, words_of,
+}
 
 test "the source is edited like a List" {
   var birds = Birds.new()
@@ -74,4 +76,36 @@ test "items needn't be copied or compared, and an update with the same key is st
   expect changes == [("queue", :updated(1))]
   expect tickets.view("queue").get(0)?.number == 1
   expect tickets.remove(0).0.number == 2
+}
+
+test "removing a hidden item leaves a view unchanged, but its rows lead to the new positions" {
+  var words = words_of(["pear", "fig", "plum"])
+  words.set_view("shown", with_p)
+  expect words.view("shown").position_of(1) == 2
+  (word, changes) = words.remove(1)
+  expect word == "fig" and changes == [("shown", :unchanged)]
+  expect words.view("shown").position_of(1) == 1 and words.view("shown").row_of(2) is none
+}
+
+test "a new item takes neither the row nor the key of one that was removed" {
+  var words = words_of(["A", "B", "C"])
+  words.set_view("shown", all_tied)
+  words.remove(0)
+  expect words.push("D", all_tied) == [("shown", :inserted(2))]
+  expect words.view("shown").items() == ["B", "C", "D"]
+
+  words.remove(2)
+  expect words.insert(0, "E", (_, _) => none) == [("shown", :unchanged)]
+  expect words.view("shown").items() == ["B", "C"] and words.view("shown").row_of(0) is none
+}
+
+test "an update to a NaN goes last, and ties with the other NaNs" {
+  var letters = LiveList<Char, Text, F64>.new()
+  letters.set_view("shown", (_, _) => none, :descending)
+  for (letter, key) in [('A', 3.0), ('B', 2.0), ('C', 1.0)] { letters.push(letter, (_, _) => key) }
+  nan = 0.0 / 0.0
+  expect letters.update(0, 'A', (_, _) => nan) == [("shown", :moved(0, 2, is_replaced: true))]
+  expect letters.update(0, 'A', (_, _) => nan) == [("shown", :updated(2))]
+  expect letters.update(1, 'B', (_, _) => nan) == [("shown", :moved(0, 2, is_replaced: true))]
+  expect letters.view("shown").items() == "CAB".char_list()
 }

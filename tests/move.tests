@@ -68,6 +68,20 @@ test "an item changes rows where it passes one that it ties with" {
   expect words.view("by initial").items() == ["plum", "pear", "fig", "apple"]
 }
 
+test "passing a hidden item changes no row, but decides their tie once it's shown" {
+  var words = words_of(["pear", "peach", "fig", "plum"])
+  words.set_view("shown", (name, word) => if word == "peach" {
+    none
+  } else {
+    by_initial(name, word)
+  })
+
+  expect words.view("shown").items() == ["fig", "pear", "plum"]
+  expect words.move(0, 2) == [("shown", :unchanged)]
+  expect words.refresh_view("shown", by_initial).steps == [:inserted(1, 1)]
+  expect words.view("shown").items() == ["fig", "peach", "pear", "plum"]
+}
+
 test "keys with a NaN tie with each other, and so do the two zeros" {
   keys = [0.0 / 0.0, 0.0, 0.0 / 0.0, -0.0]
   var list = LiveList<Int, Text, F64>.new()

@@ -152,6 +152,21 @@ test "a report keeps the entries of the rows that stay, and asks only for the ne
   expect asked == [1] and screen == "cfdea".char_list()
 }
 
+test "a report opens its new editors before it closes any, and leaves the others open" {
+  var table = table_of(
+    ["pear", "fig", "apple", "plum"],
+    (_, word) => if word == "fig" or word == "pear" { word } else { none },
+  )
+  expect Desk.events == ["open fig", "open pear"]
+  report = table.words.refresh_view("shown", with_p)
+  expect report.steps == [:removed(0, 1), :inserted(0, 1), :inserted(2, 1)]
+
+  view = table.words.view("shown")
+  report.replay(edit table.editors, row => open(view.get(row) else panic("the view has this row")))
+  expect Desk.events == ["open fig", "open pear", "open apple", "open plum", "close fig"]
+  expect table.shown() == ["apple", "pear", "plum"]
+}
+
 test "neither the items nor a copy's entries need be copied or compared" {
   var list = LiveList<Ticket, Text, Int>.new()
   for number in 0..3 { list.push(Ticket { number }, (_, _) => none) }

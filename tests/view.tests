@@ -1,7 +1,7 @@
 // Adding, rebuilding, reading and removing views, and the order that they give to keys.
 
 import liveviews { Direction, LiveList }
-import ./helpers { Tab, birds_with, logged_key }
+import ./helpers { Tab, Words, birds_with, by_name, logged_key }
 
 test "a new view filters and sorts the items that are already there" {
   birds = birds_with(Tab.all)
@@ -59,4 +59,17 @@ test "float keys are ordered as std's stable sort orders them" (picks: [u8; 12])
   list.set_view("all", (_, item) => keys[item])
   for item in reverse 0..keys.size { list.insert(0, item, (_, _) => keys[item]) }
   expect list.view("all").items() == list.items().sorted_by(item => keys[item])
+}
+
+test "a view keeps its place in the changes when it's rebuilt or refreshed, but not when removed" {
+  var words = Words.new()
+  for name in ["a", "b", "c"] { words.set_view(name, by_name) }
+  words.set_view("a", by_name, :descending)
+  words.remove_view("b")
+  words.set_view("b", by_name)
+  words.refresh_view("c", by_name)
+  expect words.push("fig", by_name)
+    == [("a", :inserted(0)), ("c", :inserted(0)), ("b", :inserted(0))]
+  expect words.push("pear", by_name)
+    == [("a", :inserted(0)), ("c", :inserted(1)), ("b", :inserted(1))]
 }
