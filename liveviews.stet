@@ -11,9 +11,10 @@ pub module
 
 part internal/view_lemmas
 
-import ./internal/change { with_inserted, with_moved }
+import ./internal/change
 import ./internal/counted_tree { CountedTree }
 import ./internal/key_order { is_stably_before }
+import ./internal/lists { with_inserted, with_moved }
 import ./internal/report
 import ./internal/rows { Rows }
 import ./internal/source { Source }

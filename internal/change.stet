@@ -1,5 +1,7 @@
 // What an edit of the source does to one view.
 
+import ./lists { with_inserted }
+
 pub type Change =
   | inserted(Int)  // The item now has this row, and the later rows each move down by one.
   | removed(Int)  // The item had this row, and the later rows each move up by one.
@@ -99,16 +101,4 @@ pub spec fn Change.turns<T: Exact>(self, before: [T], item: T, after: [T]) -> Bo
     }
     :unchanged => identical(after, before)
   }
-}
-
-pub spec fn with_inserted<T: Exact>(items: [T], at: Int, item: T) -> List<T> {
-  require 0 <= at <= items.size
-
-  items[..at] + [item] + items[at..]
-}
-
-pub spec fn with_moved<T: Exact>(items: [T], at: Int, new_at: Int) -> List<T> {
-  require 0 <= at < items.size, 0 <= new_at < items.size
-
-  with_inserted(items.without(at), new_at, items[at])
 }

@@ -3,6 +3,8 @@
 
 part counted_tree_balance, counted_tree_links, counted_tree_shape
 
+import ./lists { with_inserted }
+
 // The tree's user chooses the ids. They should be small, since they index a list.
 pub type Id = Size
 
@@ -188,7 +190,7 @@ pub spec fn CountedTree.rank(self, id: Int) -> Int { @links.rank(id) }
 // Whether this is an earlier tree with one id added at a position.
 pub spec fn CountedTree.adds_to(self, before: CountedTree, position: Int, id: Id) -> Bool {
   0 <= position <= before.ids().size
-    and @ids() == before.ids()[..position] + [id] + before.ids()[position..]
+    and @ids() == with_inserted(before.ids(), position, id)
     and @contains(id)
     and @rank(id) == position
     and every other: Id {

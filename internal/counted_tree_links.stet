@@ -32,7 +32,7 @@ fn Links.attach(edit self, id: Id, parent: Id?, is_left: Bool, position: ProofOn
   proved require @is_valid() and not @contains(id) and @is_child_link(none, parent, is_left)
   proved require position == if parent is some(above) { @rank(above) + Int(not is_left) } else { 0 }
   claim @is_shaped() and @adds_up_except(parent) and (parent is not some(above) or @contains(above))
-  claim @ids == (old @ids)[..position] + [id] + (old @ids)[position..]
+  claim @ids == with_inserted(old @ids, position, id)
   claim if (old self).is_balanced() { @is_balanced_below(parent) } by {
     subtrees_have_parent(self, id)
   }
@@ -46,7 +46,7 @@ fn Links.attach(edit self, id: Id, parent: Id?, is_left: Bool, position: ProofOn
     some(above) => @nodes[above].right = id
   }
 
-  @ids = proof_only(@ids[..position] + [id] + @ids[position..])
+  @ids = proof_only(with_inserted(@ids, position, id))
   @spans = proof_only(with_leaf(@spans, id, position))
 }
 

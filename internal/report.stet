@@ -4,8 +4,8 @@
 // would have to be proved again by each program that imports the package.
 part step, step_lemmas
 
-import ./change { with_inserted }
 import ./counted_tree { CountedTree }
+import ./lists { with_inserted }
 import ./rise { is_dealt, longest_rise }
 import ./tally { Tally }
 

@@ -1,8 +1,8 @@
 // The items of the source list. Each has an id, which stays the same while other items come and go,
 // so a view can refer to it without being renumbered on every edit.
 
-import ./change { with_moved }
 import ./counted_tree { CountedTree, Id }
+import ./lists { with_inserted, with_moved }
 
 // The items are indexed by id. A removed item's id is vacant until it's given to a new one.
 pub type Source<Item: Owned> {
@@ -66,10 +66,7 @@ pub fn Source.insert(edit self, position: Int, take item: Item) -> Id {
   require 0 <= position <= @size()
   claim not (old @order).contains(result) and @order.adds_to(old @order, position, result)
   claim identical(@value(result), old item) and @keeps_others(old self, result)
-  claim identical(
-    @contents(),
-    (old self).contents()[..position] + [old item] + (old self).contents()[position..],
-  )
+  claim identical(@contents(), with_inserted((old self).contents(), position, old item))
 
   id = @vacant.pop() else Id(@items.size)
   if id == @items.size { @items.push(item) } else { @items[id] = item }
