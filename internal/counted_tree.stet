@@ -82,6 +82,13 @@ pub fn CountedTree.position_of(self, id: Id) -> Int {
   position
 }
 
+// Returns an id's position, or none if the tree doesn't have it.
+pub fn CountedTree.find(self, id: Id) -> Int? {
+  claim result == @rank_if_present(id)
+
+  if @has(id) { @position_of(id) } else { none }
+}
+
 // Counts the ids that pass a test. All of those have to come before the ones that fail it.
 pub fn CountedTree.partition_point(self, is_before: fn(Id) -> Bool) -> Int {
   claim 0 <= result <= @ids().size
@@ -186,6 +193,10 @@ pub spec fn max_height(size: Int) -> Int {
 
 // An id's index in `ids`, if the tree contains it.
 pub spec fn CountedTree.rank(self, id: Int) -> Int { @links.rank(id) }
+
+pub spec fn CountedTree.rank_if_present(self, id: Int) -> Int? {
+  if @contains(id) { @rank(id) } else { none }
+}
 
 // Whether this is an earlier tree with one id added at a position.
 pub spec fn CountedTree.adds_to(self, before: CountedTree, position: Int, id: Id) -> Bool {

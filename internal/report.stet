@@ -31,13 +31,9 @@ pub type Report {
 pub fn between(before: CountedTree, after: CountedTree) -> Report {
   claim result.describes(before.ids(), after.ids())
 
-  new_rows = List<Size?>.filled_by(before.size(), old_row => {
-    id = before.id_at(old_row)
-    if after.has(id) { after.position_of(id) } else { none }
-  })
-
+  new_rows = List<Size?>.filled_by(before.size(), old_row => after.find(before.id_at(old_row)))
   var old_rows = List<Size?>.filled(after.size(), none), survivors = List<Size>()
-  prove every old_row, id in before.ids() { new_rows[old_row] == row_in(after, id) }
+  prove every old_row, id in before.ids() { new_rows[old_row] == after.rank_if_present(id) }
   for old_row, new_row in new_rows {
     invariant every row, id in after.ids() {
       old_rows[row]
@@ -174,10 +170,6 @@ pub spec fn Report.describes(self, before: [Int], after: [Int]) -> Bool {
 // Whether all the old rows from `first` up to `end` are now hidden.
 pub spec fn Report.hides(self, first: Int, end: Int) -> Bool {
   every row in first..end { @new_row(row) is none }
-}
-
-spec fn row_in(order: CountedTree, id: Int) -> Int? {
-  if order.contains(id) { order.rank(id) } else { none }
 }
 
 spec fn are_inverses(new_rows: [Size?], old_rows: [Size?]) -> Bool {

@@ -56,9 +56,7 @@ pub fn Rows.size(self) -> Int { @order.size() }
 
 pub fn Rows.id_at(self, row: Int) -> Id { @order.id_at(row) }
 
-pub fn Rows.row_of(self, id: Id) -> Int? {
-  if @order.has(id) { @order.position_of(id) } else { none }
-}
+pub fn Rows.row_of(self, id: Id) -> Int? { @order.find(id) }
 
 // Puts an item of the source where its new key belongs, or hides it if it has none.
 pub fn Rows.place(edit self, source: CountedTree, id: Id, take key: SortKey?) -> Change {
@@ -173,9 +171,7 @@ pub spec fn Rows.key_at(self, id: Id) -> SortKey? {
   if id < @keys.size { @keys[id] } else { none }
 }
 
-pub spec fn Rows.row_at(self, id: Id) -> Int? {
-  if @order.contains(id) { @order.rank(id) } else { none }
-}
+pub spec fn Rows.row_at(self, id: Id) -> Int? { @order.rank_if_present(id) }
 
 // The tree has exactly the ids that have a key. They're all in the source, and are stably sorted.
 pub spec fn Rows.is_view_of(self, source: CountedTree) -> Bool {
