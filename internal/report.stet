@@ -2,7 +2,7 @@
 
 // These are parts so that their functions can be private. A `proved require` on a `pub` function
 // would have to be proved again by each program that imports the package.
-part step, step_lemmas
+part step, report_lemmas
 
 import ./counted_tree { CountedTree }
 import ./lists { with_inserted }
@@ -180,30 +180,4 @@ spec fn leads_back(there: [Size?], back: [Size?]) -> Bool {
   every row, other in there {
     if other is some(at) { at < back.size and back[at] == row }
   }
-}
-
-proof fn survivors_are_reordered(new_rows: [Size?], old_rows: [Size?]) {
-  spec survivors = survivors_from(new_rows, 0)
-  spec reordered = old_rows.filter_map(row => row)
-
-  require are_inverses(new_rows, old_rows)
-
-  claim is_distinct(reordered) and survivors.size == reordered.size
-  claim every old_row in reordered { survivors.has(old_row) }
-
-  survivors_differ(new_rows, old_rows, old_rows.size)
-
-  pigeonhole(survivors, row => row, reordered)
-  pigeonhole(reordered, row => row, survivors)
-}
-
-proof fn survivors_differ(new_rows: [Size?], old_rows: [Size?], end: Int) {
-  require are_inverses(new_rows, old_rows), 0 <= end <= old_rows.size
-  decreases end
-  claim is_distinct(old_rows[..end].filter_map(row => row))
-  claim every old_row in old_rows[..end].filter_map(row => row) {
-    old_row < new_rows.size and new_rows[old_row] is some(row) and row < end
-  }
-
-  if end > 0 { survivors_differ(new_rows, old_rows, end - 1) }
 }

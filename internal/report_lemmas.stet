@@ -1,5 +1,5 @@
-// The lemmas about steps, and what a tally's totals mean while the moves are numbered. None of it
-// is compiled.
+// The lemmas about a report's steps and survivors, and what a tally's totals mean while the moves
+// are numbered. None of it is compiled.
 
 part of report
 
@@ -104,4 +104,31 @@ proof fn idle_move_is_spare(start: [Int], steps: [Step], at: Int) {
   claim after_steps(start, steps.without(at)) == after_steps(start, steps)
 
   if at < steps.size - 1 { idle_move_is_spare(start, steps[..steps.size - 1], at) }
+}
+
+// The survivors are the same rows, whether they're listed in the old order or in the new.
+proof fn survivors_are_reordered(new_rows: [Size?], old_rows: [Size?]) {
+  spec survivors = survivors_from(new_rows, 0)
+  spec reordered = old_rows.filter_map(row => row)
+
+  require are_inverses(new_rows, old_rows)
+
+  claim is_distinct(reordered) and survivors.size == reordered.size
+  claim every old_row in reordered { survivors.has(old_row) }
+
+  survivors_differ(new_rows, old_rows, old_rows.size)
+
+  pigeonhole(survivors, row => row, reordered)
+  pigeonhole(reordered, row => row, survivors)
+}
+
+proof fn survivors_differ(new_rows: [Size?], old_rows: [Size?], end: Int) {
+  require are_inverses(new_rows, old_rows), 0 <= end <= old_rows.size
+  decreases end
+  claim is_distinct(old_rows[..end].filter_map(row => row))
+  claim every old_row in old_rows[..end].filter_map(row => row) {
+    old_row < new_rows.size and new_rows[old_row] is some(row) and row < end
+  }
+
+  if end > 0 { survivors_differ(new_rows, old_rows, end - 1) }
 }
