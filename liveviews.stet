@@ -89,7 +89,7 @@ pub fn LiveList.items<Item: Owned + Copy, Name: Equal + Copy + Owned, SortKey: O
   List.filled_by(@size(), position => @source.item(@source.id_at(position)))
 }
 
-// Adds an item at a position in the source. The later items each move up by one.
+// Adds an item at a position in the source. Each later item's position increases by one.
 pub fn LiveList.insert(
   edit self,
   position: Int,

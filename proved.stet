@@ -190,7 +190,7 @@ pub fn with_any_entry(change: Change, edit screen: List<Int>, entry_for: fn(Int)
 // A walk up or down a tree is limited by max_height, so that has to be small.
 pub proof fn a_million_items_take_few_steps() { claim max_height(1_000_000) <= 45 }
 
-pub type Step<Item: Owned, Name: Owned> =
+pub type Call<Item: Owned, Name: Owned> =
   | insert(Int, Item)
   | push(Item)
   | update(Int, Item)
@@ -203,20 +203,20 @@ pub type Step<Item: Owned, Name: Owned> =
 // A generic function is only proved for the types and closures that its callers give it. Nothing
 // calls these four, so their key_of stands for any function at all. Their names are Ints and
 // Texts, so there may be any number of views.
-pub fn with_int_keys(steps: [Step<Int, Int>], key_of: fn(Int, Int) -> Int?) {
-  _ = after_steps(steps, key_of)
+pub fn with_int_keys(calls: [Call<Int, Int>], key_of: fn(Int, Int) -> Int?) {
+  _ = after_calls(calls, key_of)
 }
 
-pub fn with_float_keys(steps: [Step<Text, Int>], key_of: fn(Int, Text) -> F64?) {
-  _ = after_steps(steps, key_of)
+pub fn with_float_keys(calls: [Call<Text, Int>], key_of: fn(Int, Text) -> F64?) {
+  _ = after_calls(calls, key_of)
 }
 
-pub fn with_tuple_keys(steps: [Step<Text, Text>], key_of: fn(Text, Text) -> (Int, Text)?) {
-  _ = after_steps(steps, key_of)
+pub fn with_tuple_keys(calls: [Call<Text, Text>], key_of: fn(Text, Text) -> (Int, Text)?) {
+  _ = after_calls(calls, key_of)
 }
 
-pub fn with_floats_in_tuple_keys(steps: [Step<Int, Int>], key_of: fn(Int, Int) -> (Int, F64)?) {
-  _ = after_steps(steps, key_of)
+pub fn with_floats_in_tuple_keys(calls: [Call<Int, Int>], key_of: fn(Int, Int) -> (Int, F64)?) {
+  _ = after_calls(calls, key_of)
 }
 
 // A name may have a float in it, and then it needn't equal itself.
@@ -227,13 +227,13 @@ pub fn with_float_names(edit list: LiveList<Int, F64, Int>, added: F64, removed:
 
 // An importer proves the claims again for its own key_of. They have to allow one that does sums,
 // whose results a proof doesn't take to fit in an Int.
-pub fn with_computed_keys(edit list: LiveList<Int, Int, Int>, step: Step<Int, Int>) {
-  take_step(edit list, step, (_, item) => if item < 0 { none } else { -item })
+pub fn with_computed_keys(edit list: LiveList<Int, Int, Int>, call: Call<Int, Int>) {
+  make_call(edit list, call, (_, item) => if item < 0 { none } else { -item })
 }
 
-// After any steps, each view is the source as key_of filters it and sorts it.
-fn after_steps<Item: Copy + Owned, Name: Equal + Copy + Owned, SortKey: Ordered + Owned>(
-  steps: [Step<Item, Name>],
+// After any calls, each view is the source as key_of filters it and sorts it.
+fn after_calls<Item: Copy + Owned, Name: Equal + Copy + Owned, SortKey: Ordered + Owned>(
+  calls: [Call<Item, Name>],
   key_of: fn(Name, Item) -> SortKey?,
 ) -> LiveList<Item, Name, SortKey> {
   claim every name in result.names() {
@@ -244,23 +244,23 @@ fn after_steps<Item: Copy + Owned, Name: Equal + Copy + Owned, SortKey: Ordered 
   }
 
   var list = LiveList<Item, Name, SortKey>.new()
-  for step in steps {
+  for call in calls {
     invariant has_keys_from(list, key_of)
 
-    take_step(edit list, step, key_of)
+    make_call(edit list, call, key_of)
   }
 
   list
 }
 
-fn take_step<Item: Copy + Owned, Name: Equal + Copy + Owned, SortKey: Ordered + Owned>(
+fn make_call<Item: Copy + Owned, Name: Equal + Copy + Owned, SortKey: Ordered + Owned>(
   edit list: LiveList<Item, Name, SortKey>,
-  step: Step<Item, Name>,
+  call: Call<Item, Name>,
   key_of: fn(Name, Item) -> SortKey?,
 ) {
   claim if has_keys_from(old list, key_of) { has_keys_from(list, key_of) }
 
-  match step {
+  match call {
     :insert(position, item) => list.insert(position, item, key_of)
     :push(item) => list.push(item, key_of)
     :update(position, item) => list.update(position, item, key_of)

@@ -3,8 +3,8 @@
 import ./lists { with_inserted }
 
 pub type Change =
-  | inserted(Int)  // The item now has this row, and the later rows each move down by one.
-  | removed(Int)  // The item had this row, and the later rows each move up by one.
+  | inserted(Int)  // The item now has this row, and each later item's row increases by one.
+  | removed(Int)  // The item had this row, and each later item's row decreases by one.
   | updated(Int)  // The item was replaced, and kept this row.
   | moved(Int, Int, is_replaced: Bool)  // The item had the first row, and has the second.
   | unchanged  // The item was hidden and still is, or it was moved and kept its row.

@@ -19,7 +19,7 @@ pub type Report {
 
   // The steps bring each old row that survives to its new row, and insert only the other new rows.
   // No step can bring back a row that was removed.
-  claim turns(@steps, range_list(0, @new_rows.size), tags_of(@old_rows))
+  claim steps_lead(@steps, range_list(0, @new_rows.size), tags_of(@old_rows))
   claim are_well_formed(@steps)
   claim takes_moves(
     @survivors,
@@ -50,7 +50,8 @@ pub fn between(before: CountedTree, after: CountedTree) -> Report {
 
 fn steps_between(new_rows: [Size?], old_rows: [Size?], survivors: [Size]) -> List<Step> {
   proved require are_inverses(new_rows, old_rows), survivors == survivors_from(new_rows, 0)
-  claim turns(result, range_list(0, new_rows.size), tags_of(old_rows)) and are_well_formed(result)
+  claim steps_lead(result, range_list(0, new_rows.size), tags_of(old_rows))
+    and are_well_formed(result)
   claim takes_moves(
     survivors,
     old_rows.filter_map(row => row),
@@ -59,18 +60,15 @@ fn steps_between(new_rows: [Size?], old_rows: [Size?], survivors: [Size]) -> Lis
 
   reordered = old_rows.filter_map(row => row)
   proof survivors_are_reordered(new_rows, old_rows)
-  (first, second, third) =
-    (removals(new_rows), moves(survivors, reordered, new_rows.size), insertions(old_rows))
-  proof turns_join(first, second, range_list(0, new_rows.size), survivors, reordered)
-  proof turns_join(
-    first + second,
-    third,
-    range_list(0, new_rows.size),
-    reordered,
-    tags_of(old_rows),
-  )
-  prove (first + second + third).count(step => step is :moved(_, _)) == second.size
-  first + second + third
+  removing = removals(new_rows)
+  moving = moves(survivors, reordered, new_rows.size)
+  inserting = insertions(old_rows)
+
+  spec start = range_list(0, new_rows.size)
+  proof steps_join(removing, moving, start, survivors, reordered)
+  proof steps_join(removing + moving, inserting, start, reordered, tags_of(old_rows))
+  prove (removing + moving + inserting).count(step => step is :moved(_, _)) == moving.size
+  removing + moving + inserting
 }
 
 // Brings a copy of the view up to date, whatever it holds for a row. An item that's still visible

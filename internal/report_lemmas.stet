@@ -34,13 +34,13 @@ proof fn rows_spread_out(rows: [Int], first: Int, last: Int) {
   if first < last { rows_spread_out(rows, first, last - 1) }
 }
 
-proof fn turns_join(first: [Step], second: [Step], start: [Int], middle: [Int], end: [Int]) {
-  require turns(first, start, middle), turns(second, middle, end)
+proof fn steps_join(first: [Step], second: [Step], start: [Int], middle: [Int], end: [Int]) {
+  require steps_lead(first, start, middle), steps_lead(second, middle, end)
   decreases second.size
-  claim turns(first + second, start, end)
+  claim steps_lead(first + second, start, end)
 
   if second.size > 0 and after_steps(middle, second[..second.size - 1]) is some(tags) {
-    turns_join(first, second[..second.size - 1], start, middle, tags)
+    steps_join(first, second[..second.size - 1], start, middle, tags)
   }
 }
 
@@ -52,7 +52,7 @@ proof fn piles_need_moves(before: [Int], after: [Int], count: Int) {
   prove every steps: List<Step> {
     every piles: List<Int> {
       if steps.all(step => step is :moved(_, _))
-          and turns(steps, before, after)
+          and steps_lead(steps, before, after)
           and is_dealt(after, piles, count) {
         steps.size >= before.size - count
       }
@@ -65,7 +65,7 @@ proof fn piles_need_moves(before: [Int], after: [Int], count: Int) {
 // Undoing a move can spoil only the moved number's pile, so that number gets a new one.
 proof fn undo_moves(before: [Int], steps: [Step], after: [Int], piles: [Int], count: Int) {
   require is_ascending(before), steps.all(step => step is :moved(_, _))
-  require turns(steps, before, after), is_dealt(after, piles, count), count >= 0
+  require steps_lead(steps, before, after), is_dealt(after, piles, count), count >= 0
   decreases steps.size
   claim steps.size >= before.size - count
 
@@ -81,7 +81,7 @@ proof fn undo_moves(before: [Int], steps: [Step], after: [Int], piles: [Int], co
 // Arguing from takes_moves instead takes a search so long that an importer's prover gives it up.
 proof fn no_move_is_idle(before: [Int], steps: [Step], after: [Int], count: Int) {
   require is_ascending(before), count >= 0, any piles: List<Int> { is_dealt(after, piles, count) }
-  require steps.all(step => step is :moved(_, _)), turns(steps, before, after)
+  require steps.all(step => step is :moved(_, _)), steps_lead(steps, before, after)
   require steps.size == before.size - count
   claim every step in steps { step.does_something() }
 

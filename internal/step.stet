@@ -13,12 +13,12 @@ pub type Step =
 
 // Removes each run of old rows that have no new one, from the bottom up.
 fn removals(new_rows: [Size?]) -> List<Step> {
-  claim turns(result, range_list(0, new_rows.size), survivors_from(new_rows, 0))
+  claim steps_lead(result, range_list(0, new_rows.size), survivors_from(new_rows, 0))
   claim result.all(step => step is :removed(_, _)) and are_well_formed(result)
 
   var steps = List<Step>(), end = new_rows.size
   while end > 0 {
-    invariant turns(
+    invariant steps_lead(
       steps,
       range_list(0, new_rows.size),
       range_list(0, max(end, 0)) + survivors_from(new_rows, max(end, 0)),
@@ -48,7 +48,7 @@ fn moves(before: [Size], after: [Size], old_size: Size) -> List<Step> {
   proved require is_ascending(before), is_distinct(after), before.size == after.size
   proved require every old_row in before { old_row < old_size }
   proved require every old_row in after { before.has(old_row) }
-  claim turns(result, before, after)
+  claim steps_lead(result, before, after)
   claim result.all(step => step is :moved(_, _)) and are_well_formed(result)
   claim takes_moves(before, after, result.size)
 
@@ -74,7 +74,7 @@ fn moves(before: [Size], after: [Size], old_size: Size) -> List<Step> {
   spec var placed = List<Int>()  // The row that each item has now, of those that are done.
   for at, old_row in after {
     invariant tally.slots() == old_size + 1 and never_falls(tally, tags.size)
-    invariant turns(steps, before, tags) and tags.size == after.size
+    invariant steps_lead(steps, before, tags) and tags.size == after.size
     invariant 0 <= passed <= staying.size and steps.size + passed == at
     invariant passed == staying.size or at <= staying[passed]
     invariant if passed == 0 {
@@ -124,7 +124,7 @@ fn moves(before: [Size], after: [Size], old_size: Size) -> List<Step> {
 
 // Inserts each run of new rows that have no old one, from the top down.
 fn insertions(old_rows: [Size?]) -> List<Step> {
-  claim turns(result, old_rows.filter_map(row => row), tags_of(old_rows))
+  claim steps_lead(result, old_rows.filter_map(row => row), tags_of(old_rows))
   claim result.all(step => step is :inserted(_, _)) and are_well_formed(result)
 
   spec start = old_rows.filter_map(row => row)
@@ -133,7 +133,7 @@ fn insertions(old_rows: [Size?]) -> List<Step> {
     spec done = min(first, old_rows.size)
 
     invariant 0 <= first <= old_rows.size + 1
-    invariant turns(
+    invariant steps_lead(
       steps,
       start,
       tags_of(old_rows)[..done] + old_rows[done..].filter_map(row => row),
@@ -182,7 +182,7 @@ spec fn survivors_from(new_rows: [Size?], first: Int) -> List<Int> {
 }
 
 // Whether each step's rows are in range, and making them one by one on one list gives the other.
-spec fn turns(steps: [Step], before: [Int], after: [Int]) -> Bool {
+spec fn steps_lead(steps: [Step], before: [Int], after: [Int]) -> Bool {
   after_steps(before, steps) is some(tags) and tags == after
 }
 
@@ -206,7 +206,7 @@ spec fn after_steps(start: [Int], steps: [Step]) -> List<Int>? {
 // Whether no fewer moves than this can turn one list into the other.
 spec fn takes_moves(before: [Int], after: [Int], count: Int) -> Bool {
   every steps: List<Step> {
-    if steps.all(step => step is :moved(_, _)) and turns(steps, before, after) {
+    if steps.all(step => step is :moved(_, _)) and steps_lead(steps, before, after) {
       steps.size >= count
     }
   }

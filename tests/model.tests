@@ -1,4 +1,4 @@
-// Runs a LiveList beside a plain List, which is filtered and sorted from scratch after every step.
+// Runs a LiveList beside a plain List, which is filtered and sorted from scratch after every call.
 
 import liveviews { Change, Changes, Direction, LiveList, Report, View }
 import ./helpers { entries_for, new_entry, new_rows_of }
@@ -14,7 +14,7 @@ type Keys = [SortKey?; 3]
 data Item { serial: Int, keys: Keys }
 
 // A u8 picks a position, a name or a sorting.
-type Step =
+type Call =
   | insert(u8, Keys)
   | push(Keys)
   | update(u8, Keys)
@@ -24,7 +24,7 @@ type Step =
   | refresh_view(u8, u8, Direction?)
   | remove_view(u8)
 
-type Steps = List<Step> where it.size <= 100
+type Calls = List<Call> where it.size <= 100
 
 // A change or a report that waits to be replayed, with the items for its new entries.
 type Pending = edited(Change, Item) | refreshed(Report, Map<Int, Item>)
@@ -35,7 +35,7 @@ type Backlog { first_copy: List<Item>, pending: List<Pending> = [] }
 // Each copy is only ever changed by replaying what the list reported.
 type Trial {
   list: LiveList<Item, Name, Int> = LiveList.new(),
-  name_count: Int = 3,  // With few names, steps often meet in one view.
+  name_count: Int = 3,  // With few names, calls often meet in one view.
   model: List<Item> = [],
   copies: Map<Name, List<Item>> = Map(),
   backlogs: Map<Name, Backlog> = Map(),
@@ -56,13 +56,13 @@ fn Trial.filtered_and_sorted(self, name: Name) -> List<Item> {
   visible.sorted_by(item => sign * (key_of(@sortings[name], item) else 0))
 }
 
-fn Trial.run(edit self, step: Step, serial: Int) {
-  @take_step(step, serial)
+fn Trial.run(edit self, call: Call, serial: Int) {
+  @make_call(call, serial)
   @expect_agreement()
 }
 
-fn Trial.take_step(edit self, step: Step, serial: Int) {
-  match step {
+fn Trial.make_call(edit self, call: Call, serial: Int) {
+  match call {
     :insert(pick, keys) => {
       item = Item { serial, keys }
       position = Int(pick) % (@model.size + 1)
@@ -205,23 +205,23 @@ fn Trial.expect_late_agreement(self) {
   }
 }
 
-test "views, their copies and the reported changes agree with the model" (steps: Steps) {
+test "views, their copies and the reported changes agree with the model" (calls: Calls) {
   var trial = Trial {}
   trial.run(:set_view(0, :ascending), 0)
-  for serial, step in steps { trial.run(step, serial) }
+  for serial, call in calls { trial.run(call, serial) }
   trial.expect_late_agreement()
 }
 
-type FewSteps = List<Step> where it.size <= 20
+type FewCalls = List<Call> where it.size <= 20
 
 // That's more views than a 64-bit mask or a small array would hold.
-test "they agree with seventy views" (steps: FewSteps) {
+test "they agree with seventy views" (calls: FewCalls) {
   var trial = Trial { name_count: 70 }
   for name in reverse 0..trial.name_count {
-    trial.take_step(:set_view(u8(name), Direction.all[name % 2]), 0)
+    trial.make_call(:set_view(u8(name), Direction.all[name % 2]), 0)
   }
 
-  for serial, step in steps { trial.run(step, serial) }
+  for serial, call in calls { trial.run(call, serial) }
   trial.expect_late_agreement()
 }
 
@@ -234,9 +234,9 @@ test "they agree for every update of every list of three items" {
 
 test "they agree for every move in every list of four items" {
   var trial = Trial {}
-  trial.take_step(:set_view(0, each(Direction.all)), 0)
+  trial.make_call(:set_view(0, each(Direction.all)), 0)
   for serial in 0..4 {
-    trial.take_step(:push([each(none, 0, 1), none, none]), serial)
+    trial.make_call(:push([each(none, 0, 1), none, none]), serial)
   }
 
   trial.run(:move(each(0, 1, 2, 3), each(0, 1, 2, 3)), 4)
