@@ -135,7 +135,8 @@ fn Rows.add_row(edit self, source: CountedTree, id: Id) -> Int {
 fn Rows.row_for(self, source: CountedTree, id: Id) -> Int {
   require source.has(id), not @order.has(id)
   claim 0 <= result <= @order.ids().size
-  claim if @is_sorted_in(source) and @order.ids().all(other => @key_at(other) is not none) {
+  claim if @is_sorted_in(source, misplaced: none)
+      and @order.ids().all(other => @key_at(other) is not none) {
     every row, other in @order.ids() {
       if row < result { @precedes(source, other, id) } else { @precedes(source, id, other) }
     }
@@ -175,39 +176,35 @@ pub spec fn Rows.row_at(self, id: Id) -> Int? { @order.rank_if_present(id) }
 
 // The tree has exactly the ids that have a key. They're all in the source, and are stably sorted.
 pub spec fn Rows.is_view_of(self, source: CountedTree) -> Bool {
-  @is_sorted_in(source) and every id: Id { @order.contains(id) == (@key_at(id) is not none) }
+  @is_sorted_in(source, misplaced: none) and @has_keyed_ids(missing: none)
 }
 
 // All that keeps this from being a view of the source is that one id has a key and no row.
 spec fn Rows.lacks_only(self, source: CountedTree, id: Id) -> Bool {
-  @is_sorted_in(source) and every other: Id {
-    (other == id or @order.contains(other)) == (@key_at(other) is not none)
-  }
+  @is_sorted_in(source, misplaced: none) and @has_keyed_ids(missing: id)
 }
 
 // All that can keep this from being a view of the source is that one id is on the wrong row.
 pub spec fn Rows.misplaces_only(self, source: CountedTree, id: Id) -> Bool {
-  (every other: Id { @order.contains(other) == (@key_at(other) is not none) })
-    and (every other: Id {
-      if @order.contains(other) { source.contains(other) }
-    })
-    and every a: Id {
-      every b: Id {
-        if a != id and b != id and @order.contains(a) and @order.contains(b) {
-          if @order.rank(a) < @order.rank(b) { @precedes(source, a, b) }
-        }
-      }
-    }
+  @is_sorted_in(source, misplaced: id) and @has_keyed_ids(missing: none)
 }
 
-spec fn Rows.is_sorted_in(self, source: CountedTree) -> Bool {
+// The ids that have a key are exactly those in the tree, along with any missing one.
+spec fn Rows.has_keyed_ids(self, missing: Id?) -> Bool {
+  every id: Id {
+    (missing == id or @order.contains(id)) == (@key_at(id) is not none)
+  }
+}
+
+// The tree's ids are all in the source, and are stably sorted, apart from any misplaced one.
+spec fn Rows.is_sorted_in(self, source: CountedTree, misplaced: Id?) -> Bool {
   (every id: Id {
     if @order.contains(id) { source.contains(id) }
   })
     and every a: Id {
       every b: Id {
-        if @order.contains(a) and @order.contains(b) and @order.rank(a) < @order.rank(b) {
-          @precedes(source, a, b)
+        if misplaced != a and misplaced != b and @order.contains(a) and @order.contains(b) {
+          if @order.rank(a) < @order.rank(b) { @precedes(source, a, b) }
         }
       }
     }
