@@ -111,9 +111,10 @@ pub fn LiveList.insert(
     change.describes(none, after.positions().find(position))
       and change.turns(before.contents(), old item, after.contents())
   } by {
+    (before, after) = ((old self).view_at(index), @view_at(index))
     id = @source.order.ids()[position]
-    row_is_found(@view_at(index), id)
-    items_follow_ids((old self).view_at(index), @view_at(index), id, old item, change)
+    row_is_found(after, id)
+    items_follow_ids(before, after, id, old item, change, is_move: false)
   }
 
   // Nothing has changed yet when key_of is asked.
@@ -175,10 +176,11 @@ pub fn LiveList.update(
     change.describes(before.positions().find(position), after.positions().find(position))
       and change.turns(before.contents(), old item, after.contents())
   } by {
+    (before, after) = ((old self).view_at(index), @view_at(index))
     id = @source.order.ids()[position]
-    row_is_found((old self).view_at(index), id)
-    row_is_found(@view_at(index), id)
-    items_follow_ids((old self).view_at(index), @view_at(index), id, old item, change)
+    row_is_found(before, id)
+    row_is_found(after, id)
+    items_follow_ids(before, after, id, old item, change, is_move: false)
   }
 
   // Nothing has changed yet when key_of is asked.
@@ -210,12 +212,13 @@ pub fn LiveList.move(edit self, position: Int, new_position: Int) -> ignorable C
   claim every index, (_, change) in result {
     (before, after) = ((old self).view_at(index), @view_at(index))
     change.describes_move(before.positions().find(position), after.positions().find(new_position))
-      and change.turns(before.contents(), @contents()[new_position], after.contents())
+      and change.turns(before.contents(), none, after.contents())
   } by {
+    (before, after) = ((old self).view_at(index), @view_at(index))
     id = @source.order.ids()[new_position]
-    row_is_found((old self).view_at(index), id)
-    row_is_found(@view_at(index), id)
-    items_follow_ids((old self).view_at(index), @view_at(index), id, @source.value(id), change)
+    row_is_found(before, id)
+    row_is_found(after, id)
+    items_follow_ids(before, after, id, none, change, is_move: true)
   }
 
   claim every index, (_, change) in result {
@@ -247,11 +250,12 @@ pub fn LiveList.remove(edit self, position: Int) -> ignorable (Item, Changes<Nam
   claim every index, (_, change) in result.1 {
     (before, after) = ((old self).view_at(index), @view_at(index))
     change.describes(before.positions().find(position), none)
-      and change.turns(before.contents(), result.0, after.contents())
+      and change.turns(before.contents(), none, after.contents())
   } by {
+    (before, after) = ((old self).view_at(index), @view_at(index))
     id = (old @source).order.ids()[position]
-    row_is_found((old self).view_at(index), id)
-    items_follow_ids((old self).view_at(index), @view_at(index), id, result.0, change)
+    row_is_found(before, id)
+    items_follow_ids(before, after, id, none, change, is_move: false)
   }
 
   id = @source.id_at(position)

@@ -33,7 +33,7 @@ pub fn Change.replay<T: Owned>(self, edit rows: List<T>, entry_for: fn(Int) -> T
   require @fits(rows.size)
   claim match self {
     :inserted(row) | :updated(row) | :moved(_, row, true) => @turns(old rows, entry_for(row), rows)
-    else => every unused: T { @turns(old rows, unused, rows) }
+    else => @turns(old rows, none, rows)
   }
 
   match self {
@@ -63,41 +63,47 @@ fn Change.fits(self, size: Int) -> Bool {
 
 // The claims above are written in terms of these definitions, which are never compiled.
 
-// Whether this is the truth about an item that had one row, or none, and now has another.
+// Whether this is the truth about an item that had one row, or none, and now has another. A move in
+// the source neither shows, hides nor replaces its item.
+pub spec fn Change.is_true_of(self, before: Int?, after: Int?, is_move: Bool) -> Bool {
+  match self {
+    :inserted(row) => not is_move and before is none and after == row
+    :removed(row) => not is_move and before == row and after is none
+    :updated(row) => not is_move and before == row and after == row
+    :moved(row, new_row, is_replaced) =>
+      is_replaced == not is_move and before == row and after == new_row and row != new_row
+    :unchanged => before == after and (is_move or before is none)
+  }
+}
+
 pub spec fn Change.describes(self, before: Int?, after: Int?) -> Bool {
-  match self {
-    :inserted(row) => before is none and after == row
-    :removed(row) => before == row and after is none
-    :updated(row) => before == row and after == row
-    :moved(row, new_row, is_replaced) =>
-      is_replaced and before == row and after == new_row and row != new_row
-    :unchanged => before is none and after is none
-  }
+  @is_true_of(before, after, is_move: false)
 }
 
-// The same for an item that was moved in the source, and so is neither shown, hidden nor replaced.
 pub spec fn Change.describes_move(self, before: Int?, after: Int?) -> Bool {
-  match self {
-    :moved(row, new_row, is_replaced) =>
-      not is_replaced and before == row and after == new_row and row != new_row
-    :unchanged => before == after
-    else => false
-  }
+  @is_true_of(before, after, is_move: true)
 }
 
-// Whether this change's rows are in range for one list, and making it there gives the other.
-pub spec fn Change.turns<T: Exact>(self, before: [T], item: T, after: [T]) -> Bool {
+// Whether this change's rows are in range for one list, and making it there gives the other. Only a
+// change that stores an item needs a new one.
+pub spec fn Change.turns<T: Exact>(self, before: [T], new_item: T?, after: [T]) -> Bool {
   match self {
-    :inserted(row) => 0 <= row <= before.size and identical(after, with_inserted(before, row, item))
+    :inserted(row) => {
+      0 <= row <= before.size
+        and new_item is some(item)
+        and identical(after, with_inserted(before, row, item))
+    }
     :removed(row) => 0 <= row < before.size and identical(after, before.without(row))
-    :updated(row) => 0 <= row < before.size and identical(after, before.with_item_at(row, item))
+    :updated(row) => {
+      0 <= row < before.size
+        and new_item is some(item)
+        and identical(after, before.with_item_at(row, item))
+    }
     :moved(row, new_row, is_replaced) => {
       0 <= row < before.size
         and 0 <= new_row < before.size
-        and identical(
-          after,
-          with_inserted(before.without(row), new_row, if is_replaced { item } else { before[row] }),
-        )
+        and (if is_replaced { new_item } else { some(before[row]) }) is some(item)
+        and identical(after, with_inserted(before.without(row), new_row, item))
     }
     :unchanged => identical(after, before)
   }

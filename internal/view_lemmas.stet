@@ -42,17 +42,21 @@ proof fn items_follow_ids<Item: Owned, SortKey: Ordered + Owned>(
   before: View<Item, SortKey>,
   after: View<Item, SortKey>,
   id: Size,
-  item: Item,
+  new_item: Item?,
   change: Change,
+  is_move: Bool,
 ) {
-  require change.describes(before.rows.row_at(id), after.rows.row_at(id))
-    or (change.describes_move(before.rows.row_at(id), after.rows.row_at(id))
-      and before.source.order.contains(id)
-      and identical(before.source.value(id), item))
+  require change.is_true_of(before.rows.row_at(id), after.rows.row_at(id), is_move)
   require change.turns(before.rows.order.ids(), id, after.rows.order.ids())
   require after.source.keeps_others(before.source, id)
-  require if after.source.order.contains(id) { identical(after.source.value(id), item) }
-  claim change.turns(before.contents(), item, after.contents())
+  require if after.rows.order.contains(id) {
+    identical(
+      some(after.source.value(id)),
+      if is_move { some(before.source.value(id)) } else { new_item },
+    )
+  }
+
+  claim change.turns(before.contents(), new_item, after.contents())
 
   rows_show_their_ids(before)
   rows_show_their_ids(after)
