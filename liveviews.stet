@@ -123,7 +123,9 @@ pub fn LiveList.insert(
   } except [key_of]
 
   keys = @ask_for_keys(item, key_of)
-  @place(@source.insert(position, item), keys)
+  id = @source.insert(position, item)
+  prove every view in @views { view.rows.is_view_of(@source.order) }
+  place_in_views(edit @views, @source.order, id, :given(keys))
 }
 
 // Adds an item at the end of the source.
@@ -191,7 +193,7 @@ pub fn LiveList.update(
   keys = @ask_for_keys(item, key_of)
   id = @source.id_at(position)
   @source.replace(id, item)
-  @place(id, keys)
+  place_in_views(edit @views, @source.order, id, :given(keys))
 }
 
 // Moves an item in the source, so that it ends up at new_position. The items in between each shift
@@ -232,7 +234,7 @@ pub fn LiveList.move(edit self, position: Int, new_position: Int) -> ignorable C
   @source.move(id, new_position)
   prove every view in @views { view.rows.misplaces_only(@source.order, id) }
 
-  follow_move(edit @views, @source.order, id)
+  place_in_views(edit @views, @source.order, id, :kept)
 }
 
 // Takes out the item at a position in the source.
@@ -259,7 +261,8 @@ pub fn LiveList.remove(edit self, position: Int) -> ignorable (Item, Changes<Nam
   }
 
   id = @source.id_at(position)
-  changes = @place(id, List.filled_by(@views.size, _ => none))
+  no_keys = List<SortKey?>.filled_by(@views.size, _ => none)
+  changes = place_in_views(edit @views, @source.order, id, :given(no_keys))
   (@source.remove(id), changes)
 }
 
@@ -372,66 +375,55 @@ fn LiveList.ask_for_keys(self, item: Item, key_of: fn(Name, Item) -> SortKey?) -
   @views.map(view => key_of(view.name, item))
 }
 
-// Puts an item where it belongs in each view, given its key for each.
-fn LiveList.place(edit self, id: Size, take keys: List<SortKey?>) -> Changes<Name> {
-  require @source.order.has(id), keys.size == @views.size
-  claim identical(@source, old @source) and @views.size == old @views.size
-  claim every index, view in @views {
-    before = (old @views)[index]
-    identical(view.name, before.name)
-      and view.rows.direction == before.rows.direction
-      and identical(view.rows.key_at(id), (old keys)[index])
-      and every other: Size {
-        other == id or identical(view.rows.key_at(other), before.rows.key_at(other))
-      }
-  }
+// An edit gives its item a new key for each view, unless it only moves the item.
+type Keys<SortKey: Owned> = given(List<SortKey?>) | kept
 
-  claim result.size == @views.size
-  claim every index, (name, change) in result {
-    (before, after) = ((old @views)[index].rows, @views[index].rows)
-    identical(name, @views[index].name)
-      and change.describes(before.row_at(id), after.row_at(id))
-      and change.turns(before.order.ids(), id, after.order.ids())
-  }
-
-  var changes = List<(Name, Change)>()
-  for index, key in take keys {
-    edit view = @views[index]
-    changes.push((view.name, view.rows.place(@source.order, id, key)))
-  }
-
-  changes
-}
-
-// Has each view catch up with an item's move in the source. This isn't a method, since the list's
+// Puts an item where it belongs in each view. This isn't a method, since after a move the list's
 // claim about its views doesn't hold until it's done.
-fn follow_move<Name: Copy + Owned, SortKey: Ordered + Owned>(
+fn place_in_views<Name: Copy + Owned, SortKey: Ordered + Owned>(
   edit views: [NamedRows<Name, SortKey>],
   source: CountedTree,
   id: Size,
+  take keys: Keys<SortKey>,
 ) -> Changes<Name> {
-  require source.has(id)
+  spec is_move = old keys is :kept
+
+  require source.has(id), keys is not :given(given) or given.size == views.size
+
   claim every index, view in views {
-    before = (old views)[index]
-    identical(view.name, before.name)
-      and view.rows.direction == before.rows.direction
+    (before, after) = ((old views)[index].rows, view.rows)
+    identical(view.name, (old views)[index].name)
+      and after.direction == before.direction
+      and identical(
+        after.key_at(id),
+        if old keys is :given(given) { given[index] } else { before.key_at(id) },
+      )
       and (every other: Size {
-        identical(view.rows.key_at(other), before.rows.key_at(other))
+        other == id or identical(after.key_at(other), before.key_at(other))
       })
-      and if before.rows.misplaces_only(source, id) { view.rows.is_view_of(source) }
+      and if before.is_view_of(source) or (is_move and before.misplaces_only(source, id)) {
+        after.is_view_of(source)
+      }
   }
 
   claim result.size == views.size
   claim every index, (name, change) in result {
     (before, after) = ((old views)[index].rows, views[index].rows)
     identical(name, views[index].name)
-      and change.describes_move(before.row_at(id), after.row_at(id))
+      and change.is_true_of(before.row_at(id), after.row_at(id), is_move)
       and change.turns(before.order.ids(), id, after.order.ids())
-      and if before.is_view_of(source) { change is :unchanged }
+      and if is_move and before.is_view_of(source) { change is :unchanged }
   }
 
   var changes = List<(Name, Change)>()
-  for edit view in views { changes.push((view.name, view.rows.follow_move(source, id))) }
+  match take keys {
+    :given(given) => for index, key in take given {
+      edit view = views[index]
+      changes.push((view.name, view.rows.place(source, id, key)))
+    }
+    :kept => for edit view in views { changes.push((view.name, view.rows.follow_move(source, id))) }
+  }
+
   changes
 }
 
