@@ -232,7 +232,7 @@ pub fn LiveList.move(edit self, position: Int, new_position: Int) -> ignorable C
 
   id = @source.id_at(position)
   @source.move(id, new_position)
-  prove every view in @views { view.rows.misplaces_only(@source.order, id) }
+  proof move_misplaces_one_id(old self, @source, id, new_position)
 
   place_in_views(edit @views, @source.order, id, :kept)
 }

@@ -90,25 +90,33 @@ pub fn Report.replay<T: Owned>(self, edit rows: List<T>, entry_for: fn(Int) -> T
     if @old_rows[row] is none { some(entry_for(row)) } else { none }
   })
 
-  for old_row, entry in take rows.take() {
-    invariant entries.size == @old_rows.size
-    invariant every row, held in entries {
-      if @old_rows[row] is some(origin) {
-        if origin < old_row { identical(held, some((old rows)[origin])) }
-      } else {
-        identical(held, some(entry_for(row)))
-      }
-    }
+  @carry_over(rows.take(), edit entries)
+  unwrap_into(edit rows, entries)
+}
 
-    if @new_rows[old_row] is some(row) { entries[row] = some(entry) }
+// Puts each old row's entry on its new row, or drops it if its item is now hidden.
+fn Report.carry_over<T: Owned>(self, take rows: List<T>, edit entries: [T?]) {
+  require rows.size == @new_rows.size, entries.size == @old_rows.size
+  claim every old_row, new_row in @new_rows {
+    if new_row is some(row) { identical(entries[row], some((old rows)[old_row])) }
   }
 
-  rows.reserve(entries.size)
-  spec placed = entries
-  for row, entry in take entries {
-    invariant rows.size == row
-      and every done in 0..row { identical(some(rows[done]), placed[done]) }
+  claim every row, old_row in @old_rows {
+    if old_row is none { identical(entries[row], (old entries)[row]) }
+  }
 
+  for old_row, entry in take rows {
+    if @new_rows[old_row] is some(row) { entries[row] = some(entry) }
+  }
+}
+
+fn unwrap_into<T: Owned>(edit rows: List<T>, take entries: List<T?>) {
+  require rows.is_empty()
+  claim rows.size == (old entries).size
+  claim every row in 0..rows.size { identical(some(rows[row]), (old entries)[row]) }
+
+  rows.reserve(entries.size)
+  for entry in take entries {
     rows.push(entry else panic("a row is either inserted or kept"))
   }
 }

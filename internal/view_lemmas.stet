@@ -79,6 +79,17 @@ proof fn keys_follow_ids<Item: Owned, SortKey: Ordered + Owned>(
   claim identical(after.keys(), with_moved(before.keys(), position, new_position))
 }
 
+// A move leaves the other ids in their order, so only its own can be on the wrong row.
+proof fn move_misplaces_one_id<Item: Owned, Name: Equal + Copy + Owned, SortKey: Ordered + Owned>(
+  before: LiveList<Item, Name, SortKey>,
+  source: Source<Item>,
+  id: Size,
+  new_position: Int,
+) {
+  require before.source.order.contains(id), source.reorders(before.source, id, new_position)
+  claim every view in before.views { view.rows.misplaces_only(source.order, id) }
+}
+
 // Rows go by the source's order only where their keys tie.
 proof fn only_a_tie_moves_a_row<Item: Owned, SortKey: Ordered + Owned>(
   before: View<Item, SortKey>,
