@@ -260,6 +260,8 @@ pub fn LiveList.remove(edit self, position: Int) -> ignorable (Item, Changes<Nam
     items_follow_ids(before, after, id, none, change, is_move: false)
   }
 
+  // Giving the item no key in any view hides it, which takes out its rows and drops its keys. That
+  // comes first, since a view may only hold, or be asked to place, an id that's in the source.
   id = @source.id_at(position)
   no_keys = List<SortKey?>.filled_by(@views.size, _ => none)
   changes = place_in_views(edit @views, @source.order, id, :given(no_keys))
@@ -282,10 +284,14 @@ pub fn LiveList.set_view(
     @names(),
     (old self).names() + if (old self).has_view(name) { [] } else { [name] },
   )
+
+  // The keys are claimed one by one, since a claim that used `map` couldn't be proved for a key_of
+  // that might panic.
   claim every index in 0..@names().size {
     if index == @index_of(name) {
-      identical(@view_at(index).keys(), @contents().map(item => key_of(name, item)))
-        and @view_at(index).direction() == direction
+      @view_at(index).direction() == direction and every position, key in @view_at(index).keys() {
+        identical(key, key_of(name, @contents()[position]))
+      }
     } else {
       identical(@view_at(index), (old self).view_at(index))
     }
@@ -308,9 +314,10 @@ pub fn LiveList.refresh_view(
 ) -> ignorable Report {
   claim identical(@contents(), (old self).contents())
   claim identical(@names(), (old self).names()) and @has_view(name)
+
+  // The keys are claimed one by one, for the same reason as in set_view.
   claim every index in 0..@names().size {
     if index == @index_of(name) {
-      // Written with `map`, this can't be proved for a key_of that might panic, as an index can.
       @view_at(index).direction() == (direction else (old self).view_at(index).direction())
         and every position, key in @view_at(index).keys() {
           identical(key, key_of(name, @contents()[position]))

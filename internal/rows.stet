@@ -70,6 +70,8 @@ pub fn Rows.place(edit self, source: CountedTree, id: Id, take key: SortKey?) ->
     other == id or identical(@key_at(other), (old self).key_at(other))
   }
 
+  // has_same_key is only for speed: an equal key belongs on the same row, so the tree can be left
+  // alone. The new key is still stored, since equal keys can differ, as 0.0 and -0.0 do.
   before = @row_of(id)
   has_same_key = before is not none and key == @keys[id]
   @set_key(id, key)
