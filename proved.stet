@@ -113,60 +113,34 @@ pub fn items_after_move(edit list: LiveList<Text, Int, Int>, position: Int, new_
   list.move(position, new_position)
 }
 
-// A table can follow a move with the entries that it has, and never has to throw one away.
-pub fn copy_after_move(
-  edit list: LiveList<Text, Int, Int>,
-  name: Int,
-  position: Int,
-  new_position: Int,
-) -> List<Text> {
-  claim result == list.view(name).contents()
-
-  var screen = list.view(name).items()
-  changes = list.move(position, new_position)
-  index = changes.find_where(((other, _)) => other == name) else panic("each view has a change")
-  change = changes[index].1
-  prove list.index_of(name) == index and (old list).index_of(name) == index
-  change.replay(edit screen, _ => "not an entry of this table")
-  screen
-}
-
-pub type Edit = insert(Int, Text) | push(Text) | update(Int, Text) | move(Int, Int) | remove(Int)
-
 // One piece of code replays every edit, and only an item that's new to the list gets the new entry.
-// Each of the others still has its own, which `owned` gives.
-pub fn entries_after_edit(
+// Each of the others still has its own, which `owned` gives. So a table can follow a move with just
+// the entries that it has, and a copy of the items themselves becomes the new view.
+fn entries_after_edit<Entry: Equal + Copy + Owned>(
   edit list: LiveList<Text, Int, Int>,
   name: Int,
-  made: Edit,
+  made: Edit<Text>,
   key_of: fn(Int, Text) -> Int?,
-  owned: fn(Text) -> Int,
-  new_entry: Int,
-) -> List<Int> {
+  owned: fn(Text) -> Entry,
+  new_entry: Entry,
+) -> List<Entry> {
   claim result.size == list.view(name).contents().size
   claim every row, item in list.view(name).contents() {
-    result[row] == owned(item) or (made.stores(item) and result[row] == new_entry)
+    result[row] == owned(item) or (made.new_item() == item and result[row] == new_entry)
   }
 
   var screen = list.view(name).items().map(item => owned(item))
-  changes = match made {
-    :insert(position, item) => list.insert(position, item, key_of)
-    :push(item) => list.push(item, key_of)
-    :update(position, item) => list.update(position, item, key_of)
-    :move(position, new_position) => list.move(position, new_position)
-    :remove(position) => list.remove(position).1
-  }
-
+  changes = make_edit(edit list, made, key_of)
   index = changes.find_where(((other, _)) => other == name) else panic("each view has a change")
   prove list.index_of(name) == index and (old list).index_of(name) == index
   changes[index].1.replay(edit screen, _ => new_entry)
   screen
 }
 
-spec fn Edit.stores(self, item: Text) -> Bool {
+spec fn Edit.new_item(self) -> Item? {
   match self {
-    :insert(_, stored) | :push(stored) | :update(_, stored) => stored == item
-    :move(_, _) | :remove(_) => false
+    :insert(_, item) | :push(item) | :update(_, item) => some(item)
+    :move(_, _) | :remove(_) => none
   }
 }
 
@@ -176,6 +150,28 @@ pub fn move_to_same_place(edit list: LiveList<Text, Int, Int>, position: Int) ->
   claim result.size == list.names().size and every (_, change) in result { change is :unchanged }
 
   list.move(position, position)
+}
+
+pub fn edit_with_int_entries(
+  edit list: LiveList<Text, Int, Int>,
+  name: Int,
+  made: Edit<Text>,
+  key_of: fn(Int, Text) -> Int?,
+  owned: fn(Text) -> Int,
+  new_entry: Int,
+) {
+  _ = entries_after_edit(edit list, name, made, key_of, owned, new_entry)
+}
+
+pub fn edit_with_text_entries(
+  edit list: LiveList<Text, Int, Int>,
+  name: Int,
+  made: Edit<Text>,
+  key_of: fn(Int, Text) -> Int?,
+  owned: fn(Text) -> Text,
+  new_entry: Text,
+) {
+  _ = entries_after_edit(edit list, name, made, key_of, owned, new_entry)
 }
 
 // Nothing calls these two, so their entry_for stands for any function at all.
@@ -190,12 +186,15 @@ pub fn with_any_entry(change: Change, edit screen: List<Int>, entry_for: fn(Int)
 // A walk up or down a tree is limited by max_height, so that has to be small.
 pub proof fn a_million_items_take_few_steps() { claim max_height(1_000_000) <= 45 }
 
-pub type Call<Item: Owned, Name: Owned> =
+pub type Edit<Item: Owned> =
   | insert(Int, Item)
   | push(Item)
   | update(Int, Item)
   | move(Int, Int)
   | remove(Int)
+
+pub type Call<Item: Owned, Name: Owned> =
+  | edit_items(Edit<Item>)
   | set_view(Name, Direction)
   | refresh_view(Name, Direction?)
   | remove_view(Name)
@@ -261,14 +260,32 @@ fn make_call<Item: Copy + Owned, Name: Equal + Copy + Owned, SortKey: Ordered + 
   claim if has_keys_from(old list, key_of) { has_keys_from(list, key_of) }
 
   match call {
+    :edit_items(made) => _ = make_edit(edit list, made, key_of)
+    :set_view(name, direction) => list.set_view(name, key_of, direction)
+    :refresh_view(name, direction) => list.refresh_view(name, key_of, direction)
+    :remove_view(name) => list.remove_view(name)
+  }
+}
+
+fn make_edit<Item: Copy + Owned, Name: Equal + Copy + Owned, SortKey: Ordered + Owned>(
+  edit list: LiveList<Item, Name, SortKey>,
+  made: Edit<Item>,
+  key_of: fn(Name, Item) -> SortKey?,
+) -> Changes<Name> {
+  claim if has_keys_from(old list, key_of) { has_keys_from(list, key_of) }
+  claim identical(list.names(), (old list).names())
+  claim identical(result.map(((name, _)) => name), list.names())
+  claim every index, (_, change) in result {
+    (before, after) = ((old list).view_at(index), list.view_at(index))
+    change.turns(before.contents(), made.new_item(), after.contents())
+  }
+
+  match made {
     :insert(position, item) => list.insert(position, item, key_of)
     :push(item) => list.push(item, key_of)
     :update(position, item) => list.update(position, item, key_of)
     :move(position, new_position) => list.move(position, new_position)
-    :remove(position) => list.remove(position)
-    :set_view(name, direction) => list.set_view(name, key_of, direction)
-    :refresh_view(name, direction) => list.refresh_view(name, key_of, direction)
-    :remove_view(name) => list.remove_view(name)
+    :remove(position) => list.remove(position).1
   }
 }
 
