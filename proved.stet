@@ -1,8 +1,47 @@
-// This file is only here for its proofs. They say what the package's claims add up to, in terms
-// that share nothing with its own definition of the order.
+// This file is only here for its proofs, which say what the package's claims add up to.
+//
+// after_calls speaks of the order by the package's own definition, View.is_filtered_and_sorted. As
+// a check on that definition, filter_then_sort proves that for Int keys it gives what std's filter
+// and stable sort do.
+
+part internal/proved_types
 
 import ./internal/counted_tree { max_height }
 import ./liveviews { Change, Changes, Direction, LiveList, Report, View }
+
+// Views and lookups.
+
+// After any calls, each view is the source as key_of filters it and sorts it.
+fn after_calls<Item: Copy + Owned, Name: Equal + Copy + Owned, SortKey: Ordered + Owned>(
+  calls: [Call<Item, Name>],
+  key_of: fn(Name, Item) -> SortKey?,
+) -> LiveList<Item, Name, SortKey> {
+  claim every name in result.names() {
+    view = result.view(name)
+    view.is_filtered_and_sorted()
+      and identical(view.source_contents(), result.contents())
+      and identical(view.keys(), result.contents().map(item => key_of(name, item)))
+  }
+
+  var list = LiveList<Item, Name, SortKey>.new()
+  for call in calls {
+    invariant has_keys_from(list, key_of)
+
+    make_call(edit list, call, key_of)
+  }
+
+  list
+}
+
+// Whether every view has, for each item that's in the source now, the key that key_of gives it.
+spec fn has_keys_from<Item: Owned, Name: Equal + Copy + Owned, SortKey: Ordered + Owned>(
+  list: LiveList<Item, Name, SortKey>,
+  key_of: fn(Name, Item) -> SortKey?,
+) -> Bool {
+  every index, name in list.names() {
+    identical(list.view_at(index).keys(), list.contents().map(item => key_of(name, item)))
+  }
+}
 
 // A view shows the positions that std's filter and stable sort give for the same keys.
 pub fn filter_then_sort(view: View<Int, Int>, keys: [Int?], is_descending: Bool) -> List<Int> {
@@ -47,6 +86,67 @@ pub proof fn row_leads_to_its_item(list: LiveList<Int, Int, Int>, name: Int, row
     and view.row_of(position) == row
 }
 
+// Edits.
+
+// One piece of code replays every edit, and only an item that's new to the list gets the new entry.
+// Each of the others still has its own, which `owned` gives. So a table can follow a move with just
+// the entries that it has, and a copy of the items themselves becomes the new view.
+fn entries_after_edit<Entry: Equal + Copy + Owned>(
+  edit list: LiveList<Text, Int, Int>,
+  name: Int,
+  made: Edit<Text>,
+  key_of: fn(Int, Text) -> Int?,
+  owned: fn(Text) -> Entry,
+  new_entry: Entry,
+) -> List<Entry> {
+  claim result.size == list.view(name).contents().size
+  claim every row, item in list.view(name).contents() {
+    result[row] == owned(item) or (made.new_item() == item and result[row] == new_entry)
+  }
+
+  var screen = list.view(name).items().map(item => owned(item))
+  changes = make_edit(edit list, made, key_of)
+  index = changes.find_where(((other, _)) => other == name) else panic("each view has a change")
+  prove list.index_of(name) == index and (old list).index_of(name) == index
+  changes[index].1.replay(edit screen, _ => new_entry)
+  screen
+}
+
+// A move loses, repeats and alters nothing. With the moved item left out, the list is as it was.
+pub fn items_after_move(edit list: LiveList<Text, Int, Int>, position: Int, new_position: Int) {
+  claim list.size() == (old list).size()
+  claim list.contents()[new_position] == (old list).contents()[position]
+  claim list.contents().without(new_position) == (old list).contents().without(position)
+
+  list.move(position, new_position)
+}
+
+// Dropping an item where it was picked up disturbs nothing.
+pub fn move_to_same_place(edit list: LiveList<Text, Int, Int>, position: Int) -> Changes<Int> {
+  claim list.contents() == (old list).contents()
+  claim result.size == list.names().size and every (_, change) in result { change is :unchanged }
+
+  list.move(position, position)
+}
+
+// Refreshes.
+
+// A copy of a view never goes stale, as long as each refresh is replayed on it.
+pub fn copy_after_refresh(
+  edit list: LiveList<Text, Int, Int>,
+  name: Int,
+  key_of: fn(Int, Text) -> Int?,
+  direction: Direction?,
+) -> List<Text> {
+  claim result == list.view(name).contents()
+
+  var screen = list.view(name).items()
+  report = list.refresh_view(name, key_of, direction)
+  shown = list.view(name).items()
+  report.replay(edit screen, row => shown[row])
+  screen
+}
+
 // A selection never jumps to some other item, and is lost exactly when its own is hidden.
 pub fn selection_after_refresh(
   edit list: LiveList<Int, Int, Int>,
@@ -88,103 +188,12 @@ pub fn search_keeps_order(
   list.refresh_view(name, key_of)
 }
 
-// A copy of a view never goes stale, as long as each refresh is replayed on it.
-pub fn copy_after_refresh(
-  edit list: LiveList<Text, Int, Int>,
-  name: Int,
-  key_of: fn(Int, Text) -> Int?,
-  direction: Direction?,
-) -> List<Text> {
-  claim result == list.view(name).contents()
-
-  var screen = list.view(name).items()
-  report = list.refresh_view(name, key_of, direction)
-  shown = list.view(name).items()
-  report.replay(edit screen, row => shown[row])
-  screen
-}
-
-// A move loses, repeats and alters nothing. With the moved item left out, the list is as it was.
-pub fn items_after_move(edit list: LiveList<Text, Int, Int>, position: Int, new_position: Int) {
-  claim list.size() == (old list).size()
-  claim list.contents()[new_position] == (old list).contents()[position]
-  claim list.contents().without(new_position) == (old list).contents().without(position)
-
-  list.move(position, new_position)
-}
-
-// One piece of code replays every edit, and only an item that's new to the list gets the new entry.
-// Each of the others still has its own, which `owned` gives. So a table can follow a move with just
-// the entries that it has, and a copy of the items themselves becomes the new view.
-fn entries_after_edit<Entry: Equal + Copy + Owned>(
-  edit list: LiveList<Text, Int, Int>,
-  name: Int,
-  made: Edit<Text>,
-  key_of: fn(Int, Text) -> Int?,
-  owned: fn(Text) -> Entry,
-  new_entry: Entry,
-) -> List<Entry> {
-  claim result.size == list.view(name).contents().size
-  claim every row, item in list.view(name).contents() {
-    result[row] == owned(item) or (made.new_item() == item and result[row] == new_entry)
-  }
-
-  var screen = list.view(name).items().map(item => owned(item))
-  changes = make_edit(edit list, made, key_of)
-  index = changes.find_where(((other, _)) => other == name) else panic("each view has a change")
-  prove list.index_of(name) == index and (old list).index_of(name) == index
-  changes[index].1.replay(edit screen, _ => new_entry)
-  screen
-}
-
-spec fn Edit.new_item(self) -> Item? {
-  match self {
-    :insert(_, item) | :push(item) | :update(_, item) => some(item)
-    :move(_, _) | :remove(_) => none
-  }
-}
-
-// Dropping an item where it was picked up disturbs nothing.
-pub fn move_to_same_place(edit list: LiveList<Text, Int, Int>, position: Int) -> Changes<Int> {
-  claim list.contents() == (old list).contents()
-  claim result.size == list.names().size and every (_, change) in result { change is :unchanged }
-
-  list.move(position, position)
-}
-
-pub fn edit_with_int_entries(
-  edit list: LiveList<Text, Int, Int>,
-  name: Int,
-  made: Edit<Text>,
-  key_of: fn(Int, Text) -> Int?,
-  owned: fn(Text) -> Int,
-  new_entry: Int,
-) {
-  _ = entries_after_edit(edit list, name, made, key_of, owned, new_entry)
-}
-
-pub fn edit_with_text_entries(
-  edit list: LiveList<Text, Int, Int>,
-  name: Int,
-  made: Edit<Text>,
-  key_of: fn(Int, Text) -> Int?,
-  owned: fn(Text) -> Text,
-  new_entry: Text,
-) {
-  _ = entries_after_edit(edit list, name, made, key_of, owned, new_entry)
-}
-
-// Nothing calls these two, so their entry_for stands for any function at all.
-pub fn with_any_entries(report: Report, edit screen: List<Int>, entry_for: fn(Int) -> Int) {
-  report.replay(edit screen, entry_for)
-}
-
-pub fn with_any_entry(change: Change, edit screen: List<Int>, entry_for: fn(Int) -> Int) {
-  change.replay(edit screen, entry_for)
-}
+// Speed.
 
 // A walk up or down a tree is limited by max_height, so that has to be small.
 pub proof fn a_million_items_take_few_steps() { claim max_height(1_000_000) <= 45 }
+
+// The calls that after_calls and entries_after_edit range over.
 
 pub type Edit<Item: Owned> =
   | insert(Int, Item)
@@ -199,71 +208,10 @@ pub type Call<Item: Owned, Name: Owned> =
   | refresh_view(Name, Direction?)
   | remove_view(Name)
 
-// A generic function is only proved for the types and closures that its callers give it. Nothing
-// calls these four, so their key_of stands for any function at all. Their names are Ints and
-// Texts, so there may be any number of views.
-pub fn with_int_keys(calls: [Call<Int, Int>], key_of: fn(Int, Int) -> Int?) {
-  _ = after_calls(calls, key_of)
-}
-
-pub fn with_float_keys(calls: [Call<Text, Int>], key_of: fn(Int, Text) -> F64?) {
-  _ = after_calls(calls, key_of)
-}
-
-pub fn with_tuple_keys(calls: [Call<Text, Text>], key_of: fn(Text, Text) -> (Int, Text)?) {
-  _ = after_calls(calls, key_of)
-}
-
-pub fn with_floats_in_tuple_keys(calls: [Call<Int, Int>], key_of: fn(Int, Int) -> (Int, F64)?) {
-  _ = after_calls(calls, key_of)
-}
-
-// A name may have a float in it, and then it needn't equal itself.
-pub fn with_float_names(edit list: LiveList<Int, F64, Int>, added: F64, removed: F64) {
-  list.set_view(added, (_, item) => item)
-  list.remove_view(removed)
-}
-
-// An importer proves the claims again for its own key_of. They have to allow one that does sums,
-// whose results a proof doesn't take to fit in an Int.
-pub fn with_computed_keys(edit list: LiveList<Int, Int, Int>, call: Call<Int, Int>) {
-  make_call(edit list, call, (_, item) => if item < 0 { none } else { -item })
-}
-
-// After any calls, each view is the source as key_of filters it and sorts it.
-fn after_calls<Item: Copy + Owned, Name: Equal + Copy + Owned, SortKey: Ordered + Owned>(
-  calls: [Call<Item, Name>],
-  key_of: fn(Name, Item) -> SortKey?,
-) -> LiveList<Item, Name, SortKey> {
-  claim every name in result.names() {
-    view = result.view(name)
-    view.is_filtered_and_sorted()
-      and identical(view.source_contents(), result.contents())
-      and identical(view.keys(), result.contents().map(item => key_of(name, item)))
-  }
-
-  var list = LiveList<Item, Name, SortKey>.new()
-  for call in calls {
-    invariant has_keys_from(list, key_of)
-
-    make_call(edit list, call, key_of)
-  }
-
-  list
-}
-
-fn make_call<Item: Copy + Owned, Name: Equal + Copy + Owned, SortKey: Ordered + Owned>(
-  edit list: LiveList<Item, Name, SortKey>,
-  call: Call<Item, Name>,
-  key_of: fn(Name, Item) -> SortKey?,
-) {
-  claim if has_keys_from(old list, key_of) { has_keys_from(list, key_of) }
-
-  match call {
-    :edit_items(made) => _ = make_edit(edit list, made, key_of)
-    :set_view(name, direction) => list.set_view(name, key_of, direction)
-    :refresh_view(name, direction) => list.refresh_view(name, key_of, direction)
-    :remove_view(name) => list.remove_view(name)
+spec fn Edit.new_item(self) -> Item? {
+  match self {
+    :insert(_, item) | :push(item) | :update(_, item) => some(item)
+    :move(_, _) | :remove(_) => none
   }
 }
 
@@ -289,12 +237,17 @@ fn make_edit<Item: Copy + Owned, Name: Equal + Copy + Owned, SortKey: Ordered + 
   }
 }
 
-// Whether every view has, for each item that's in the source now, the key that key_of gives it.
-spec fn has_keys_from<Item: Owned, Name: Equal + Copy + Owned, SortKey: Ordered + Owned>(
-  list: LiveList<Item, Name, SortKey>,
+fn make_call<Item: Copy + Owned, Name: Equal + Copy + Owned, SortKey: Ordered + Owned>(
+  edit list: LiveList<Item, Name, SortKey>,
+  call: Call<Item, Name>,
   key_of: fn(Name, Item) -> SortKey?,
-) -> Bool {
-  every index, name in list.names() {
-    identical(list.view_at(index).keys(), list.contents().map(item => key_of(name, item)))
+) {
+  claim if has_keys_from(old list, key_of) { has_keys_from(list, key_of) }
+
+  match call {
+    :edit_items(made) => _ = make_edit(edit list, made, key_of)
+    :set_view(name, direction) => list.set_view(name, key_of, direction)
+    :refresh_view(name, direction) => list.refresh_view(name, key_of, direction)
+    :remove_view(name) => list.remove_view(name)
   }
 }
