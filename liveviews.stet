@@ -214,7 +214,7 @@ pub fn LiveList.move(edit self, position: Int, new_position: Int) -> ignorable C
   claim every index, (_, change) in result {
     (before, after) = ((old self).view_at(index), @view_at(index))
     change.describes_move(before.positions().find(position), after.positions().find(new_position))
-      and change.turns(before.contents(), none, after.contents())
+      and change.leads(before.contents(), none, after.contents())
   } by {
     (before, after) = ((old self).view_at(index), @view_at(index))
     id = @source.order.ids()[new_position]
@@ -252,7 +252,7 @@ pub fn LiveList.remove(edit self, position: Int) -> ignorable (Item, Changes<Nam
   claim every index, (_, change) in result.1 {
     (before, after) = ((old self).view_at(index), @view_at(index))
     change.describes(before.positions().find(position), none)
-      and change.turns(before.contents(), none, after.contents())
+      and change.leads(before.contents(), none, after.contents())
   } by {
     (before, after) = ((old self).view_at(index), @view_at(index))
     id = (old @source).order.ids()[position]

@@ -225,7 +225,7 @@ fn make_edit<Item: Copy + Owned, Name: Equal + Copy + Owned, SortKey: Ordered + 
   claim identical(result.map(((name, _)) => name), list.names())
   claim every index, (_, change) in result {
     (before, after) = ((old list).view_at(index), list.view_at(index))
-    change.turns(before.contents(), made.new_item(), after.contents())
+    change.leads(before.contents(), made.new_item(), after.contents())
   }
 
   match made {

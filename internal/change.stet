@@ -33,7 +33,7 @@ pub fn Change.replay<T: Owned>(self, edit rows: List<T>, entry_for: fn(Int) -> T
   require @fits(rows.size)
   claim match self {
     :inserted(row) | :updated(row) | :moved(_, row, true) => @turns(old rows, entry_for(row), rows)
-    else => @turns(old rows, none, rows)
+    else => @leads(old rows, none, rows)
   }
 
   match self {
@@ -86,7 +86,7 @@ pub spec fn Change.describes_move(self, before: Int?, after: Int?) -> Bool {
 
 // Whether this change's rows are in range for one list, and making it there gives the other. Only a
 // change that stores an item needs a new one.
-pub spec fn Change.turns<T: Exact>(self, before: [T], new_item: T?, after: [T]) -> Bool {
+pub spec fn Change.leads<T: Exact>(self, before: [T], new_item: T?, after: [T]) -> Bool {
   match self {
     :inserted(row) => {
       0 <= row <= before.size
@@ -107,4 +107,9 @@ pub spec fn Change.turns<T: Exact>(self, before: [T], new_item: T?, after: [T]) 
     }
     :unchanged => identical(after, before)
   }
+}
+
+// The same, for an edit that does have a new item.
+pub spec fn Change.turns<T: Exact>(self, before: [T], item: T, after: [T]) -> Bool {
+  @leads(before, some(item), after)
 }

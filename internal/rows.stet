@@ -79,6 +79,9 @@ pub fn Rows.place(edit self, source: CountedTree, id: Id, take key: SortKey?) ->
 
   if before is not none { @order.remove(id) }
 
+  // Only this id's key has changed, and it's out of the tree, so the others are still in order.
+  prove if (old self).is_view_of(source) { @is_sorted_in(source, misplaced: none) }
+
   after: Int? = if @keys[id] is none { none } else { @add_row(source, id) }
   change.between(before, after)
 }

@@ -56,7 +56,7 @@ proof fn items_follow_ids<Item: Owned, SortKey: Ordered + Owned>(
     )
   }
 
-  claim change.turns(before.contents(), new_item, after.contents())
+  claim change.leads(before.contents(), new_item, after.contents())
 
   rows_show_their_ids(before)
   rows_show_their_ids(after)
