@@ -9,9 +9,13 @@ from pathlib import Path
 PRINTED = [
     "to_do: removed(0)\ndone: inserted(0)\nWeed\n",
     "[inserted(0, 6)]\n[removed(1, 3)]\ntrue true\n",
-    "playlist: moved(0, 2, false)\nby_title: unchanged\nRain true\n",
-    "acai, apple, fig, pear\n",
 ]
+
+# The same for the examples that it links to.
+PRINTED_BY_DEMO = {
+    "demo/dragging.stet": "playlist: moved(0, 2, false)\nby_title: unchanged\nRain true\n",
+    "demo/replaying_later.stet": "acai, apple, fig, pear\n",
+}
 
 package = Path.cwd()
 
@@ -30,11 +34,15 @@ for module in [package / "liveviews.stet", *package.glob("internal/*.stet")]:
 
 examples = re.findall(r"```stet\n(.*?)```", (package / "README.md").read_text(), re.DOTALL)
 assert len(examples) == len(PRINTED), "each example needs its output in PRINTED"
+cases = list(zip(examples, PRINTED))
+for path, expected in PRINTED_BY_DEMO.items():
+    source = (package / path).read_text()
+    cases.append((source.replace("import liveviews", "import me/liveviews"), expected))
 
 with tempfile.TemporaryDirectory() as program:
     stet("new", ".", "tool", "empty", "--name", "importer", folder=program)
     stet("add", package, "me/liveviews", folder=program)
-    for example, expected in zip(examples, PRINTED):
+    for example, expected in cases:
         Path(program, "src/main.stet").write_text(example)
         printed = stet("run", "src/main.stet", folder=program)
         assert printed == expected, printed
