@@ -218,8 +218,10 @@ pub fn LiveList.move(edit self, position: Int, new_position: Int) -> ignorable C
   } by {
     (before, after) = ((old self).view_at(index), @view_at(index))
     id = @source.order.ids()[new_position]
+
+    // The item has another position now, but the same id, and that gives both of its rows.
     row_is_found(before, id)
-    row_is_found(after, id)
+    row_is_found(after, id)  // This one is at new_position.
     items_follow_ids(before, after, id, none, change, is_move: true)
   }
 
